@@ -1,0 +1,17 @@
+# Notes
+
+## Open questions about the spec
+- **Does a customer buy more than one item?** The spec doesn't say. Here each buys one, so a baker who sells rolls by the bag should count in bags.
+- **Do preferences change with the crowd?** Here they don't. Each customer's preference is drawn by the same odds, whatever the crowd and whoever came before.
+- **Is a leftover worth anything?** Here it's worth nothing.
+- **What does a standing order pay?** Here it pays the counter's price, and is always collected.
+
+## Rules that must always hold
+1. My standing orders are always baked, and never sold to someone at the counter.
+2. For every product, expected sales and leftovers add up exactly to what I baked.
+3. The mix is whole trays, and fits my oven.
+4. No other mix that fits would earn me more, on average.
+5. The figures are exact: they count every sequence of customers, by its odds.
+6. A customer takes their favorite if it's there, else their second choice if that's there, and else leaves.
+
+## Other rules
