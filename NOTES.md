@@ -15,3 +15,7 @@
 6. A customer takes their favorite if it's there, else their second choice if that's there, and else leaves.
 
 ## Other rules
+- Product names match whatever their case, and whatever spaces are around them.
+- A crowd or a preference with odds of 0 is checked, and then ignored. One that's listed twice has both its odds.
+- A second choice can't be the favorite itself.
+- No number in the file may be above 1,000,000,000, which keeps the arithmetic in range.

@@ -1,0 +1,35 @@
+// What the baker tells us about tomorrow morning.
+
+pub const min_products = 3
+pub const max_products = 4
+
+// Far above any bakery's numbers, and low enough that the product of two fits in an Int.
+const max_number = 1_000_000_000
+
+pub type Count = Int where 0 <= it <= max_number
+pub type PositiveCount = Int where 1 <= it <= max_number
+pub type Amount = Decimal(2)
+pub type Money = Amount where 0 <= it <= 1_000_000_000
+
+// A product's position in `Bakery.products`.
+pub type ProductId = Int where 0 <= it < max_products
+
+pub data Product {
+  name: Text,
+  tray_size: PositiveCount,       // items on a tray
+  tray_space: PositiveCount = 1,  // oven space that a tray takes
+  tray_cost: Money,
+  price: Money,               // of one item
+  standing_order: Count = 0,  // items that are already spoken for
+}
+
+// Odds are relative to the others in the same list, so 1 and 3 mean the same as 25 and 75.
+pub data Crowd { customers: Count, odds: PositiveCount }
+pub data Preference { favorite: ProductId, second_choice: ProductId? = none, odds: PositiveCount }
+
+pub data Bakery {
+  oven_space: Count,
+  products: List<Product>,
+  crowds: List<Crowd>,
+  preferences: List<Preference>,
+} where min_products <= products.size <= max_products and crowds.size > 0 and preferences.size > 0

@@ -1,0 +1,77 @@
+const valid = """
+  \{
+    "oven_space": 4,
+    "products": [
+      \{"name": "Pão de queijo", "tray_size": 6, "tray_cost": 4.5, "price": 2},
+      \{"name": "roll", "tray_size": 8, "tray_space": 2, "tray_cost": 3, "price": 0.75},
+      \{"name": "sonho", "tray_size": 4, "tray_cost": 5, "price": 3, "standing_order": 2}
+    ],
+    "crowds": [\{"customers": 10, "odds": 3}, \{"customers": 99, "odds": 0}],
+    "preferences": [
+      \{"favorite": "PÃO DE QUEIJO ", "second_choice": "roll", "odds": 7},
+      \{"favorite": "sonho", "odds": 0}
+    ]
+  }
+  """
+
+// Returns what's said of the valid file once `part` is replaced.
+fn complaint(part: Str, replacement: Str) -> Text {
+  _ = parse(valid.replace(part, replacement)) catch e { return "{e.place}: {e.reason}" }
+  "accepted"
+}
+
+test "a file is read with its defaults, and without what has odds of 0" {
+  expect parse(valid) == Bakery {
+    oven_space: 4,
+    products: [
+      Product { name: "Pão de queijo", tray_size: 6, tray_cost: 4.5, price: 2 },
+      Product { name: "roll", tray_size: 8, tray_space: 2, tray_cost: 3, price: 0.75 },
+      Product { name: "sonho", tray_size: 4, tray_cost: 5, price: 3, standing_order: 2 },
+    ],
+    crowds: [Crowd { customers: 10, odds: 3 }],
+    preferences: [Preference { favorite: 0, second_choice: 1, odds: 7 }],
+  }
+}
+
+test "there are three or four products" {
+  broa = `{"name": "broa", "tray_size": 1, "tray_cost": 1, "price": 1},`
+  roll = `{"name": "roll", "tray_size": 8, "tray_space": 2, "tray_cost": 3, "price": 0.75},`
+  expect complaint(roll, "") == "products: must list three or four, not 2"
+  expect complaint(roll, roll + broa) == "accepted"
+  expect complaint(roll, roll + broa + broa) == "products: must list three or four, not 5"
+}
+
+test "each name means one product" {
+  expect complaint(`"name": "roll"`, `"name": " "`) == "products[1].name: can't be blank"
+  expect complaint(`"name": "sonho"`, `"name": "Roll"`)
+    == "products[2].name: is the name of an earlier product"
+  expect complaint(`"favorite": "sonho"`, `"favorite": "cake"`)
+    == `preferences[1].favorite: no product is named "cake"`
+  expect complaint(`"second_choice": "roll"`, `"second_choice": "pão de queijo"`)
+    == "preferences[0].second_choice: is the same as the favorite"
+}
+
+test "some crowd and some preference have to be possible" {
+  expect complaint(`"odds": 3`, `"odds": 0`) == "crowds: must have an entry with odds above 0"
+  expect complaint(`"odds": 7`, `"odds": 0`) == "preferences: must have an entry with odds above 0"
+}
+
+test "numbers are checked, and a misspelled field isn't skipped" {
+  expect complaint(`"tray_size": 8`, `"tray_size": 0`)
+    == "products[1].tray_size: must be 1 to 1000000000"
+  expect complaint("0.75", "-1") == "products[1].price: must be 0 to 1000000000"
+  expect complaint("0.75", "0.755")
+    == "products[1].price: must have at most 2 digits after the point"
+  expect complaint(`"odds": 7`, `"odds": 0.7`) == "preferences[0].odds: must be a whole number"
+  expect complaint("standing_order", "standing_orders")
+    == "products[2].standing_orders: line 6: standing_orders isn't allowed here. Did you mean standing_order?"
+  expect complaint(`"crowds":`, `"crowds"`)
+    == "the file: must be JSON, but has a syntax error at line 8, column 12"
+}
+
+test "a damaged file is read or refused, and never panics" (position: u16, new_byte: u8?) {
+  var source = copy valid.bytes
+  at = Int(position) % source.size
+  if new_byte is some(byte) { source[at] = byte } else { source.truncate(at) }
+  _ = parse(source) catch mistake { expect not mistake.reason.is_empty() }
+}
