@@ -33,3 +33,15 @@ pub data Bakery {
   crowds: List<Crowd>,
   preferences: List<Preference>,
 } where min_products <= products.size <= max_products and crowds.size > 0 and preferences.size > 0
+
+pub fn Bakery.largest_crowd(self) -> Count {
+  claim every crowd in @crowds { crowd.customers <= result }
+
+  @crowds.map(crowd => crowd.customers).max() else panic("a bakery has a crowd")
+}
+
+pub fn Bakery.total_crowd_odds(self) -> Int { @crowds.sum(crowd => Int(crowd.odds)) }
+
+pub fn Bakery.total_preference_odds(self) -> Int {
+  @preferences.sum(preference => Int(preference.odds))
+}

@@ -1,0 +1,81 @@
+// The mixes of trays that a bakery could bake.
+import ./bakery { Bakery, Count, Product, ProductId, max_products }
+import ./counter { Shelf, Stock }
+
+// Whole trays, by product. A bakery with three products has none of the fourth.
+pub type Mix = [Count; max_products]
+
+// The standing orders alone need more space than the oven has.
+pub data OvenTooSmall { needed: Int, available: Int }
+
+pub fn space_used(bakery: Bakery, mix: Mix) -> Int {
+  var space = 0
+  for id, product in bakery.products { space += mix[id] * product.tray_space }
+  space
+}
+
+pub fn covers_orders(bakery: Bakery, mix: Mix) -> Bool {
+  every id, product in bakery.products { mix[id] * product.tray_size >= product.standing_order }
+}
+
+// Returns what's on sale once the standing orders are set aside.
+pub fn opening_shelf(bakery: Bakery, mix: Mix) -> Shelf {
+  require covers_orders(bakery, mix)
+  claim every id, product in bakery.products {
+    result[id] + product.standing_order == mix[id] * product.tray_size
+  }
+
+  var shelf: Shelf = [0; max_products]
+  for id, product in bakery.products {
+    shelf[id] = mix[id] * product.tray_size - product.standing_order
+  }
+
+  shelf
+}
+
+// Returns the fewest trays that fill the standing order and leave `stock` for the counter.
+pub fn trays_for(product: Product, stock: Count) -> Int {
+  (product.standing_order + stock).ceil_div(product.tray_size)
+}
+
+// Returns the most that the counter could ever sell of a product.
+pub fn most_sales(bakery: Bakery, id: ProductId) -> Count {
+  is_wanted = bakery.preferences.any(wish => wish.favorite == id or wish.second_choice == id)
+  if is_wanted { bakery.largest_crowd() } else { 0 }
+}
+
+// Returns the mix that just covers the standing orders.
+pub fn smallest(bakery: Bakery) -> Mix {
+  var mix: Mix = [0; max_products]
+  for id, product in bakery.products { mix[id] = trays_for(product, 0) }
+  mix
+}
+
+// Lists every mix that covers the standing orders and fits the oven, apart from those with a tray
+// that nobody could ever reach. Such a tray changes no sale, so it can only lower the profit.
+pub fn candidates(bakery: Bakery) -> List<Mix> {
+  base = smallest(bakery)
+  needed = space_used(bakery, base)
+  if needed > bakery.oven_space { fail OvenTooSmall { needed, available: bakery.oven_space } }
+
+  var mixes: List<Mix> = [base]
+  for id in 0..bakery.products.size { mixes = with_more_trays(bakery, mixes, id) }
+  mixes
+}
+
+// Returns these mixes, each followed by the ones that add trays of one product to it.
+fn with_more_trays(bakery: Bakery, mixes: [Mix], id: ProductId) -> List<Mix> {
+  product = bakery.products[id]
+  most_useful = trays_for(product, most_sales(bakery, id))
+  var larger = List<Mix>()
+  for mix in mixes {
+    room = (bakery.oven_space - space_used(bakery, mix)) / product.tray_space
+    for trays in mix[id]..=min(most_useful, mix[id] + room) {
+      var grown = mix
+      grown[id] = trays
+      larger.push(grown)
+    }
+  }
+
+  larger
+}

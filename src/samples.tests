@@ -1,0 +1,85 @@
+// Bakeries for the tests: one to work out by hand, and small generated ones.
+import ./bakery { Bakery, Crowd, Money, Preference, Product }
+
+// One or two customers, who mostly want cheese bread. Some would settle for a roll.
+pub fn corner_bakery() -> Bakery {
+  Bakery {
+    oven_space: 3,
+    products: [
+      Product { name: "cheese bread", tray_size: 1, tray_space: 2, tray_cost: 1, price: 4 },
+      Product { name: "roll", tray_size: 2, tray_cost: 0.5, price: 1, standing_order: 1 },
+      Product { name: "sonho", tray_size: 3, tray_cost: 2, price: 3 },
+    ],
+    crowds: [Crowd { customers: 2, odds: 3 }, Crowd { customers: 1, odds: 1 }],
+    preferences: [
+      Preference { favorite: 0, second_choice: 1, odds: 2 },
+      Preference { favorite: 0, odds: 1 },
+      Preference { favorite: 1, odds: 1 },
+    ],
+  }
+}
+
+// The numbers are small, so that a test can try every mix on every sequence of customers, and so
+// that sell-outs and ties are common.
+pub type UpToThree = Int where 0 <= it <= 3
+pub type OneToThree = Int where 1 <= it <= 3
+pub type UpToSeven = Int where 0 <= it <= 7
+
+pub data ProductSketch {
+  tray_size: OneToThree,
+  is_bulky: Bool,
+  tray_cost: UpToThree,
+  price: UpToSeven,
+  has_order: Bool,
+  order: OneToThree,
+}
+
+pub data CrowdSketch { customers: UpToSeven, odds: OneToThree }
+pub data PreferenceSketch { favorite: UpToThree, second_choice: UpToThree, odds: OneToThree }
+
+pub data Sketch {
+  spare_space: UpToThree,
+  has_four: Bool,
+  products: [ProductSketch; 4],
+  crowd_count: OneToThree,
+  crowds: [CrowdSketch; 3],
+  preference_count: OneToThree,
+  preferences: [PreferenceSketch; 3],
+}
+
+// The oven always has room for the standing orders.
+pub fn Sketch.build(self) -> Bakery {
+  count = if @has_four { 4 } else { 3 }
+  products = List.filled_by(count, id => @products[id].product("product {id}"))
+  reserved = products.sum(each => each.standing_order.ceil_div(each.tray_size) * each.tray_space)
+  Bakery {
+    oven_space: reserved + @spare_space,
+    products,
+    crowds: @crowds[..@crowd_count].map(crowd => Crowd {
+      customers: crowd.customers,
+      odds: crowd.odds,
+    }),
+    preferences: @preferences[..@preference_count].map(sketch => sketch.preference(count)),
+  }
+}
+
+fn ProductSketch.product(self, name: Str) -> Product {
+  Product {
+    name,
+    tray_size: @tray_size,
+    tray_space: if @is_bulky { 2 } else { 1 },
+    tray_cost: Money.units(@tray_cost * 35),
+    price: Money.units(@price * 35),
+    standing_order: if @has_order { @order } else { 0 },
+  }
+}
+
+fn PreferenceSketch.preference(self, product_count: Int) -> Preference {
+  favorite = @favorite % product_count
+  second = @second_choice % product_count
+  Preference {
+    favorite,
+    second_choice: if second == favorite { none } else { second },
+    odds: @odds,
+  }
+}
