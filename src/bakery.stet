@@ -45,3 +45,8 @@ pub fn Bakery.total_crowd_odds(self) -> Int { @crowds.sum(crowd => Int(crowd.odd
 pub fn Bakery.total_preference_odds(self) -> Int {
   @preferences.sum(preference => Int(preference.odds))
 }
+
+// Returns the odds that exactly this many customers come.
+pub fn Bakery.odds_of_crowd(self, customers: Int) -> Int {
+  @crowds.sum(crowd => if crowd.customers == customers { Int(crowd.odds) } else { 0 })
+}

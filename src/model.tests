@@ -1,0 +1,59 @@
+// The spec, worked out the slow and obvious way: every sequence of customers is played on its own,
+// with nothing merged. It calls none of the program's code.
+import ./bakery { Bakery }
+
+// Each number is a numerator over `mornings`.
+pub data Expected {
+  mornings: Int = 0,
+  profit_cents: Int = 0,
+  sold: [Int; 4] = [0; 4],
+  left_over: [Int; 4] = [0; 4],
+  sold_out: [Int; 4] = [0; 4],
+}
+
+data Morning { trays: [Int; 4], on_shelf: [Int; 4] = [0; 4], sold: [Int; 4] = [0; 4] }
+
+pub fn expected(bakery: Bakery, trays: [Int; 4]) -> Expected {
+  var morning = Morning { trays }
+  for id, product in bakery.products {
+    morning.sold[id] = product.standing_order
+    morning.on_shelf[id] = trays[id] * product.tray_size - product.standing_order
+  }
+
+  largest = bakery.crowds.map(crowd => crowd.customers).max() else panic("there's a crowd")
+  all_odds = bakery.preferences.sum(preference => Int(preference.odds))
+  var totals = Expected {}
+  for crowd in bakery.crowds {
+    weight = crowd.odds * all_odds.pow(largest - crowd.customers)
+    totals.play(bakery, morning, crowd.customers, weight)
+  }
+
+  totals
+}
+
+fn Expected.play(edit self, bakery: Bakery, morning: Morning, waiting: Int, weight: Int) {
+  if waiting == 0 { return @close(bakery, morning, weight) }
+  for preference in bakery.preferences {
+    var next = morning
+    for wish in [preference.favorite, preference.second_choice else preference.favorite] {
+      if next.on_shelf[wish] > 0 {
+        next.on_shelf[wish] -= 1
+        next.sold[wish] += 1
+        break
+      }
+    }
+
+    @play(bakery, next, waiting - 1, weight * preference.odds)
+  }
+}
+
+fn Expected.close(edit self, bakery: Bakery, morning: Morning, weight: Int) {
+  @mornings += weight
+  for id, product in bakery.products {
+    @sold[id] += weight * morning.sold[id]
+    @left_over[id] += weight * morning.on_shelf[id]
+    if morning.on_shelf[id] == 0 { @sold_out[id] += weight }
+    @profit_cents += weight * morning.sold[id] * product.price.units
+    @profit_cents -= weight * morning.trays[id] * product.tray_cost.units
+  }
+}
