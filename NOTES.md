@@ -19,3 +19,5 @@
 - A crowd or a preference with odds of 0 is checked, and then ignored. One that's listed twice has both its odds.
 - A second choice can't be the favorite itself.
 - No number in the file may be above 1,000,000,000, which keeps the arithmetic in range.
+- If mixes tie exactly, the one that takes less oven space wins, and then the one with fewer trays of the products listed first.
+- Standing orders are baked even at a loss. The oven needn't be full, and may be empty.

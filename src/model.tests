@@ -57,3 +57,31 @@ fn Expected.close(edit self, bakery: Bakery, morning: Morning, weight: Int) {
     @profit_cents -= weight * morning.trays[id] * product.tray_cost.units
   }
 }
+
+// Tries every mix that fits, however wasteful. Ties go to the least oven space, and then to the
+// fewest trays of the earlier products.
+pub fn best_mix(bakery: Bakery) -> [Int; 4] {
+  var allowed: List<[Int; 4]> = [[0; 4]]
+  for id, product in bakery.products {
+    var longer = List<[Int; 4]>()
+    for trays in allowed {
+      for count in 0..=bakery.oven_space {
+        var next = trays
+        next[id] = count
+        is_enough = count * product.tray_size >= product.standing_order
+        if is_enough and space(bakery, next) <= bakery.oven_space { longer.push(next) }
+      }
+    }
+
+    allowed = longer
+  }
+
+  allowed.min_by(trays => (-expected(bakery, trays).profit_cents, space(bakery, trays)))
+    else panic("the standing orders fit")
+}
+
+fn space(bakery: Bakery, trays: [Int; 4]) -> Int {
+  var total = 0
+  for id, product in bakery.products { total += trays[id] * product.tray_space }
+  total
+}

@@ -1,0 +1,27 @@
+// Chooses the mix with the highest expected profit.
+import parallel
+import ./bakery { Bakery }
+import ./forecast { Forecast }
+import ./mixes { Mix }
+
+pub fn recommend(bakery: Bakery) -> Forecast {
+  best_of(bakery, parallel.map(mixes.candidates(bakery), mix => forecast.of_mix(bakery, mix)))
+}
+
+// Of those that tie, this returns the first.
+fn best_of(bakery: Bakery, forecasts: [Forecast]) -> Forecast {
+  require forecasts.size > 0
+
+  var best = 0
+  for at, rival in forecasts {
+    if is_better(bakery, rival, forecasts[best]) { best = at }
+  }
+
+  forecasts[best]
+}
+
+fn is_better(bakery: Bakery, a: Forecast, b: Forecast) -> Bool {
+  order = a.profit_cents.compare(b.profit_cents)
+  if order != 0 { return order > 0 }
+  mixes.space_used(bakery, a.mix) < mixes.space_used(bakery, b.mix)
+}

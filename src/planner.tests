@@ -1,0 +1,51 @@
+import ./bakery { Crowd, Preference, Product }
+import ./model
+import ./samples { Sketch, corner_bakery }
+
+// Products that differ only in name. A tray holds one item, which sells for 3.
+fn plain_products() -> List<Product> {
+  ["a", "b", "c"].map(name => Product { name, tray_size: 1, tray_cost: 1, price: 3 })
+}
+
+test "the cheese bread earns its place in the corner bakery's oven" {
+  expect recommend(corner_bakery()).mix == [1, 1, 0, 0]
+}
+
+test "a product that's nobody's favorite is baked if people settle for it" {
+  var products = plain_products()
+  products[0].tray_cost = 2.5
+  shop = Bakery {
+    oven_space: 9,
+    products,
+    crowds: [Crowd { customers: 4, odds: 1 }],
+    preferences: [Preference { favorite: 0, second_choice: 2, odds: 1 }],
+  }
+
+  expect recommend(shop).mix == [0, 0, 4, 0]
+}
+
+test "standing orders are baked even at a loss, and nothing else is" {
+  var shop = corner_bakery()
+  for edit product in shop.products { product.tray_cost = 100 }
+  expect recommend(shop).mix == [0, 1, 0, 0]
+  expect recommend(shop).profit_cents.sign() == -1
+}
+
+test "a tie goes to less oven space, and then to fewer trays of the earlier products" {
+  var shop = Bakery {
+    oven_space: 2,
+    products: plain_products(),
+    crowds: [Crowd { customers: 1, odds: 1 }],
+    preferences: [Preference { favorite: 0, second_choice: 1, odds: 1 }],
+  }
+
+  expect recommend(shop).mix == [0, 1, 0, 0]
+  shop.products[1].tray_space = 2
+  expect recommend(shop).mix == [1, 0, 0, 0]
+}
+
+test "the recommendation is the best of every mix that the model tries" (sketch: Sketch) {
+  shop = sketch.build()
+  mix = recommend(shop).mix
+  expect [Int(mix[0]), mix[1], mix[2], mix[3]] == model.best_mix(shop)
+}
