@@ -38,6 +38,11 @@ pub fn trays_for(product: Product, stock: Count) -> Int {
   (product.standing_order + stock).ceil_div(product.tray_size)
 }
 
+// Returns how many more trays of one product would fit beside a mix.
+pub fn room_for(bakery: Bakery, mix: Mix, id: ProductId) -> Int {
+  (bakery.oven_space - space_used(bakery, mix)) / bakery.products[id].tray_space
+}
+
 // Returns the most that the counter could ever sell of a product.
 pub fn most_sales(bakery: Bakery, id: ProductId) -> Count {
   is_wanted = bakery.preferences.any(wish => wish.favorite == id or wish.second_choice == id)
@@ -65,12 +70,10 @@ pub fn candidates(bakery: Bakery) -> List<Mix> {
 
 // Returns these mixes, each followed by the ones that add trays of one product to it.
 fn with_more_trays(bakery: Bakery, mixes: [Mix], id: ProductId) -> List<Mix> {
-  product = bakery.products[id]
-  most_useful = trays_for(product, most_sales(bakery, id))
+  most_useful = trays_for(bakery.products[id], most_sales(bakery, id))
   var larger = List<Mix>()
   for mix in mixes {
-    room = (bakery.oven_space - space_used(bakery, mix)) / product.tray_space
-    for trays in mix[id]..=min(most_useful, mix[id] + room) {
+    for trays in mix[id]..=min(most_useful, mix[id] + room_for(bakery, mix, id)) {
       var grown = mix
       grown[id] = trays
       larger.push(grown)
