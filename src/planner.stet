@@ -2,10 +2,12 @@
 import parallel
 import ./bakery { Bakery }
 import ./forecast { Forecast }
-import ./mixes { Mix }
+import ./mixes
+import ./shortlist
 
 pub fn recommend(bakery: Bakery) -> Forecast {
-  best_of(bakery, parallel.map(mixes.candidates(bakery), mix => forecast.of_mix(bakery, mix)))
+  contenders = shortlist.contenders(bakery, mixes.candidates(bakery))
+  best_of(bakery, parallel.map(contenders, mix => forecast.of_mix(bakery, mix)))
 }
 
 // Of those that tie, this returns the first.

@@ -44,6 +44,23 @@ test "a tie goes to less oven space, and then to fewer trays of the earlier prod
   expect recommend(shop).mix == [1, 0, 0, 0]
 }
 
+// The one item goes unsold only if nobody asks for it. That's about one chance in 10^25 for a, and
+// one in 10^19 for the others, so every float of the profit is the same.
+test "a difference that's too small for a float still decides" {
+  shop = Bakery {
+    oven_space: 1,
+    products: plain_products(),
+    crowds: [Crowd { customers: 120, odds: 1 }],
+    preferences: [
+      Preference { favorite: 0, odds: 5 },
+      Preference { favorite: 1, odds: 4 },
+      Preference { favorite: 2, odds: 4 },
+    ],
+  }
+
+  expect recommend(shop).mix == [1, 0, 0, 0]
+}
+
 test "the recommendation is the best of every mix that the model tries" (sketch: Sketch) {
   shop = sketch.build()
   mix = recommend(shop).mix

@@ -1,0 +1,31 @@
+import ./bakery { Crowd, Money, Preference, Product }
+import ./forecast
+import ./samples { Sketch, corner_bakery }
+
+fn expect_bounds_hold(shop: Bakery) {
+  candidates = mixes.candidates(shop)
+  for at, bounds in profit_bounds(shop, candidates) {
+    exact = forecast.of_mix(shop, candidates[at])
+    cents = exact.profit_cents.divide_to_float(exact.denominator) else panic("it's finite")
+    expect bounds.low <= cents <= bounds.high
+  }
+}
+
+test "the exact profit lies within the bounds" (sketch: Sketch) {
+  expect_bounds_hold(sketch.build())
+}
+
+test "the bounds hold for a long morning, with huge prices and lopsided odds" {
+  var shop = corner_bakery()
+  shop.oven_space = 8
+  shop.crowds = [Crowd { customers: 300, odds: 7 }, Crowd { customers: 3, odds: 999_999_937 }]
+  shop.products[0].price = 999_999_999.99
+  shop.products[1].tray_cost = 999_999_999.97
+  shop.preferences[2].odds = each(3, 1_000_000_000)
+  expect_bounds_hold(shop)
+}
+
+test "a clear winner is the only contender" {
+  shop = corner_bakery()
+  expect contenders(shop, mixes.candidates(shop)) == [[1, 1, 0, 0]]
+}
