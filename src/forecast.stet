@@ -23,6 +23,7 @@ pub data Outlook {
 
 pub fn of_mix(bakery: Bakery, mix: Mix) -> Forecast {
   require mixes.covers_orders(bakery, mix)
+  claim result.mix == mix
 
   denominator = common_denominator(bakery)
   outlooks = outlooks_of(bakery, mix)

@@ -8,7 +8,24 @@ pub type Mix = [Count; max_products]
 // The standing orders alone need more space than the oven has.
 pub data OvenTooSmall { needed: Int, available: Int }
 
+pub spec fn space_needed(bakery: Bakery, mix: Mix) -> Int {
+  range_list(0, bakery.products.size).sum(id => mix[id] * bakery.products[id].tray_space)
+}
+
+// The baker could really bake this mix, and would let no standing order down.
+pub spec fn is_allowed(bakery: Bakery, mix: Mix) -> Bool {
+  space_needed(bakery, mix) <= bakery.oven_space and every id in 0..max_products {
+    if id < bakery.products.size {
+      mix[id] * bakery.products[id].tray_size >= bakery.products[id].standing_order
+    } else {
+      mix[id] == 0
+    }
+  }
+}
+
 pub fn space_used(bakery: Bakery, mix: Mix) -> Int {
+  claim result == space_needed(bakery, mix)
+
   var space = 0
   for id, product in bakery.products { space += mix[id] * product.tray_space }
   space
@@ -51,6 +68,14 @@ pub fn most_sales(bakery: Bakery, id: ProductId) -> Count {
 
 // Returns the mix that just covers the standing orders.
 pub fn smallest(bakery: Bakery) -> Mix {
+  claim covers_orders(bakery, result)
+  claim every id in bakery.products.size..max_products { result[id] == 0 }
+  claim every mix: Mix {
+    if is_allowed(bakery, mix) {
+      every id in 0..max_products { result[id] <= mix[id] }
+    }
+  }
+
   var mix: Mix = [0; max_products]
   for id, product in bakery.products { mix[id] = trays_for(product, 0) }
   mix
@@ -59,6 +84,14 @@ pub fn smallest(bakery: Bakery) -> Mix {
 // Lists every mix that covers the standing orders and fits the oven, apart from those with a tray
 // that nobody could ever reach. Such a tray changes no sale, so it can only lower the profit.
 pub fn candidates(bakery: Bakery) -> List<Mix> {
+  claim if succeeds {
+    result.size > 0 and every mix in result { is_allowed(bakery, mix) }
+  }
+
+  claim if fails {
+    every mix: Mix { not is_allowed(bakery, mix) }
+  }
+
   base = smallest(bakery)
   needed = space_used(bakery, base)
   if needed > bakery.oven_space { fail OvenTooSmall { needed, available: bakery.oven_space } }
@@ -70,15 +103,33 @@ pub fn candidates(bakery: Bakery) -> List<Mix> {
 
 // Returns these mixes, each followed by the ones that add trays of one product to it.
 fn with_more_trays(bakery: Bakery, mixes: [Mix], id: ProductId) -> List<Mix> {
+  proved require id < bakery.products.size, every mix in mixes { is_allowed(bakery, mix) }
+  claim every mix in result { is_allowed(bakery, mix) }
+  claim result.size >= mixes.size
+
   most_useful = trays_for(bakery.products[id], most_sales(bakery, id))
   var larger = List<Mix>()
   for mix in mixes {
-    for trays in mix[id]..=min(most_useful, mix[id] + room_for(bakery, mix, id)) {
-      var grown = mix
-      grown[id] = trays
-      larger.push(grown)
+    larger.push(mix)
+    for extra in 0..min(most_useful - mix[id], room_for(bakery, mix, id)) {
+      larger.push(with_trays(bakery, mix, id, extra + 1))
     }
   }
 
   larger
+}
+
+fn with_trays(bakery: Bakery, mix: Mix, id: ProductId, extra: Int) -> Mix {
+  proved require id < bakery.products.size, is_allowed(bakery, mix)
+  proved require 0 <= extra <= room_for(bakery, mix, id)
+  claim is_allowed(bakery, result)
+
+  var grown = mix
+  grown[id] += extra
+  prove space_needed(bakery, grown)
+      == space_needed(bakery, mix) + extra * bakery.products[id].tray_space by {
+    cases id
+  }
+
+  grown
 }

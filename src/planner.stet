@@ -2,10 +2,16 @@
 import parallel
 import ./bakery { Bakery }
 import ./forecast { Forecast }
-import ./mixes
+import ./mixes { Mix }
 import ./shortlist
 
 pub fn recommend(bakery: Bakery) -> Forecast {
+  // The mix fits the oven and covers the standing orders, and there's one whenever that's possible.
+  claim if succeeds { mixes.is_allowed(bakery, result.mix) }
+  claim if fails {
+    every mix: Mix { not mixes.is_allowed(bakery, mix) }
+  }
+
   contenders = shortlist.contenders(bakery, mixes.candidates(bakery))
   best_of(bakery, parallel.map(contenders, mix => forecast.of_mix(bakery, mix)))
 }
@@ -13,6 +19,8 @@ pub fn recommend(bakery: Bakery) -> Forecast {
 // Of those that tie, this returns the first.
 fn best_of(bakery: Bakery, forecasts: [Forecast]) -> Forecast {
   require forecasts.size > 0
+  claim forecasts.has(result)
+  claim every rival in forecasts { rival.profit_cents.value() <= result.profit_cents.value() }
 
   var best = 0
   for at, rival in forecasts {

@@ -12,6 +12,7 @@ data Bounds { low: F64, high: F64 }
 // Returns the candidates that may have the highest expected profit, in the same order.
 pub fn contenders(bakery: Bakery, candidates: [Mix]) -> List<Mix> {
   require candidates.size > 0
+  claim every mix in result { candidates.has(mix) }
 
   bounds = profit_bounds(bakery, candidates)
   assured = bounds.map(each => each.low).max_by(low => low) else panic("there's a candidate")
