@@ -34,9 +34,28 @@ pub fn after_sale(shelf: Shelf, product: ProductId) -> Shelf {
 // The odds of each thing that the next customer may do.
 pub data Demand { buys: [Int; max_products], leaves: Int }
 
+// The odds that the next customer takes this product, or with none, that they leave.
+pub spec fn odds_of(preferences: [Preference], shelf: Shelf, taken: ProductId?) -> Int {
+  claim result >= 0
+
+  preferences.sum(preference => if choice(preference, shelf) == taken {
+    Int(preference.odds)
+  } else {
+    0
+  })
+}
+
 pub fn demand(preferences: [Preference], shelf: Shelf) -> Demand {
+  claim result.leaves == odds_of(preferences, shelf, none)
+  claim every product in 0..max_products {
+    result.buys[product] == odds_of(preferences, shelf, product)
+  }
+
   var buys = [0; max_products], leaves = 0
-  for preference in preferences {
+  for at, preference in preferences {
+    invariant leaves == odds_of(preferences[..at], shelf, none)
+    invariant every id in 0..max_products { buys[id] == odds_of(preferences[..at], shelf, id) }
+
     match choice(preference, shelf) {
       some(product) => buys[product] += preference.odds
       none => leaves += preference.odds

@@ -3,7 +3,8 @@ import big { Integer }
 import ./bakery { Bakery }
 import ./counter { Shelf, Stock }
 import ./mixes { Mix }
-import ./shelves { Measure, Shelves }
+import ./sequences { Measure }
+import ./shelves { Shelves }
 
 // Each Integer in a forecast is the numerator of a fraction over `denominator`. All of one bakery's
 // forecasts have the same denominator, so their numerators can be compared.

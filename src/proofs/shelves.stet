@@ -1,0 +1,46 @@
+part of shelves
+
+// The share of `led_by` in which the leader leaves, or takes one of the first few
+// products.
+spec fn outcomes_of(
+  leaders: [Preference],
+  preferences: [Preference],
+  shelf: Shelf,
+  products: Int,
+  waiting: Int,
+  measure: Measure,
+) -> Int {
+  decreases products
+
+  if not (0 < products <= max_products) {
+    return counter.odds_of(leaders, shelf, none)
+      * over_sequences(preferences, shelf, waiting, measure)
+  }
+
+  last = products - 1
+  outcomes_of(leaders, preferences, shelf, last, waiting, measure)
+    + counter.odds_of(leaders, shelf, last) * over_sequences(
+      preferences,
+      sequences.one_fewer(shelf, last),
+      waiting,
+      measure,
+    )
+}
+
+// A sum over the next customer's preferences can be taken over what they do instead.
+proof fn by_outcome(
+  leaders: [Preference],
+  preferences: [Preference],
+  shelf: Shelf,
+  waiting: Count,
+  measure: Measure,
+) {
+  claim outcomes_of(leaders, preferences, shelf, max_products, waiting, measure)
+      == sequences.led_by(leaders, preferences, shelf, waiting, measure) by {
+    unfold outcomes_of(leaders, preferences, shelf, max_products, waiting, measure) 5
+  }
+
+  if leaders.size > 0 {
+    by_outcome(leaders[..leaders.size - 1], preferences, shelf, waiting, measure)
+  }
+}
