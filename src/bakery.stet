@@ -36,6 +36,7 @@ pub data Bakery {
 
 pub fn Bakery.largest_crowd(self) -> Count {
   claim every crowd in @crowds { crowd.customers <= result }
+  claim any crowd in @crowds { crowd.customers == result }
 
   @crowds.map(crowd => crowd.customers).max() else panic("a bakery has a crowd")
 }

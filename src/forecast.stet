@@ -1,10 +1,12 @@
 // What one mix of trays will do tomorrow, exactly.
-import big { Integer }
-import ./bakery { Bakery }
+import big { Integer, power }
+import ./bakery { Bakery, Count, Crowd, Preference, ProductId }
 import ./counter { Shelf, Stock }
 import ./mixes { Mix }
-import ./sequences { Measure }
+import ./sequences { Measure, all_odds, over_crowds, over_sequences }
 import ./shelves { Shelves }
+
+part proofs/forecast
 
 // Each Integer in a forecast is the numerator of a fraction over `denominator`. All of one bakery's
 // forecasts have the same denominator, so their numerators can be compared.
@@ -22,22 +24,72 @@ pub data Outlook {
   sell_out_chance: Integer,
 }
 
+// The weight of all possible mornings together.
+pub spec fn all_mornings(bakery: Bakery) -> Int {
+  bakery.crowds.sum(crowd => Int(crowd.odds))
+    * power(all_odds(bakery.preferences), bakery.largest_crowd())
+}
+
+// A measure's expected value at closing time, times `all_mornings`.
+pub spec fn expected(bakery: Bakery, opening: Shelf, measure: Measure) -> Int {
+  over_crowds(bakery.crowds, bakery.preferences, opening, bakery.largest_crowd(), measure)
+}
+
+// Every figure is what following each sequence of customers on its own would give.
+pub spec fn is_exact(bakery: Bakery, forecast: Forecast) -> Bool {
+  forecast.denominator.value() == all_mornings(bakery)
+    and are_exact(bakery, forecast.mix, forecast.outlooks)
+    and forecast.profit_cents.value() == range_list(0, bakery.products.size).sum(
+      id => forecast.outlooks[id].sold.value() * bakery.products[id].price.units
+        - all_mornings(bakery) * forecast.mix[id] * bakery.products[id].tray_cost.units
+    )
+}
+
+pub spec fn are_exact(bakery: Bakery, mix: Mix, outlooks: [Outlook]) -> Bool {
+  outlooks.size == bakery.products.size and every id, outlook in outlooks {
+    outlook.baked == mix[id] * bakery.products[id].tray_size
+      and outlook.sold.value()
+        == expected(bakery, mixes.on_sale(bakery, mix), :sold(id, outlook.baked))
+      and outlook.left_over.value() == expected(bakery, mixes.on_sale(bakery, mix), :left_over(id))
+      and outlook.sell_out_chance.value()
+        == expected(bakery, mixes.on_sale(bakery, mix), :sold_out(id))
+  }
+}
+
+// No item is lost or made up, the standing orders are sold in full, and a chance is from 0 to 1.
+pub spec fn adds_up(bakery: Bakery, forecast: Forecast) -> Bool {
+  whole = forecast.denominator.value()
+  whole > 0
+    and forecast.outlooks.size == bakery.products.size
+    and every id, outlook in forecast.outlooks {
+      outlook.sold.value() + outlook.left_over.value()
+          == forecast.mix[id] * bakery.products[id].tray_size * whole
+        and outlook.sold.value() >= bakery.products[id].standing_order * whole
+        and outlook.left_over.value() >= 0
+        and 0 <= outlook.sell_out_chance.value() <= whole
+    }
+}
+
 pub fn of_mix(bakery: Bakery, mix: Mix) -> Forecast {
   require mixes.covers_orders(bakery, mix)
-  claim result.mix == mix
+  claim result.mix == mix, is_exact(bakery, result), adds_up(bakery, result)
 
   denominator = common_denominator(bakery)
   outlooks = outlooks_of(bakery, mix)
+  proof exact_outlooks_balance(bakery, mix, outlooks)
   Forecast { mix, outlooks, profit_cents: profit(bakery, mix, outlooks, denominator), denominator }
 }
 
 fn common_denominator(bakery: Bakery) -> Integer {
-  sequences = Integer.from_int(bakery.total_preference_odds()).pow(bakery.largest_crowd())
-  sequences.mul_int(bakery.total_crowd_odds())
+  claim result.value() == all_mornings(bakery), result.value() > 0
+
+  all_sequences = Integer.from_int(bakery.total_preference_odds()).pow(bakery.largest_crowd())
+  all_sequences.mul_int(bakery.total_crowd_odds())
 }
 
 fn outlooks_of(bakery: Bakery, mix: Mix) -> List<Outlook> {
   require mixes.covers_orders(bakery, mix)
+  claim are_exact(bakery, mix, result)
 
   var measures = List<Measure>()
   for id, product in bakery.products {
@@ -56,10 +108,27 @@ fn outlooks_of(bakery: Bakery, mix: Mix) -> List<Outlook> {
 // Returns each measure's expected value at closing time, over the common denominator. Each crowd is
 // the start of the larger ones, so one walk serves them all.
 fn totals_at_closing(bakery: Bakery, opening: Shelf, measures: [Measure]) -> List<Integer> {
+  claim result.size == measures.size
+  claim every at, measure in measures { result[at].value() == expected(bakery, opening, measure) }
+
   var shelves = Shelves(opening)
   var totals = List.filled(measures.size, Integer.from_int(0))
   add_closing(edit totals, measures, shelves, bakery.odds_of_crowd(0))
+  proof next_crowd(bakery, opening, 0)
   for served in 0..bakery.largest_crowd() {
+    invariant totals.size == measures.size
+    invariant every at, measure in measures {
+      totals[at].value() == over_crowds(bakery.crowds, bakery.preferences, opening, served, measure)
+    }
+
+    invariant every waiting: Count, measure: Measure {
+      if served + waiting <= bakery.largest_crowd() {
+        shelves.ahead(bakery.preferences, waiting, measure)
+          == over_sequences(bakery.preferences, opening, served + waiting, measure)
+      }
+    }
+
+    proof next_crowd(bakery, opening, served + 1)
     shelves = shelves.after_customer(bakery.preferences)
 
     // The shelves' weights have just grown by this factor, so the smaller crowds' must too.
@@ -73,6 +142,11 @@ fn totals_at_closing(bakery: Bakery, opening: Shelf, measures: [Measure]) -> Lis
 // Adds the mornings that end with these shelves, which have these odds of being the last.
 fn add_closing(edit totals: [Integer], measures: [Measure], shelves: Shelves, odds: Int) {
   require totals.size == measures.size
+  claim every preferences: List<Preference> {
+    every at, measure in measures {
+      totals[at].value() == (old totals)[at].value() + odds * shelves.ahead(preferences, 0, measure)
+    }
+  }
 
   if odds == 0 { return }
   for at, measure in measures {
@@ -82,6 +156,10 @@ fn add_closing(edit totals: [Integer], measures: [Measure], shelves: Shelves, od
 
 fn profit(bakery: Bakery, mix: Mix, outlooks: [Outlook], denominator: Integer) -> Integer {
   require outlooks.size == bakery.products.size
+  claim result.value() == range_list(0, bakery.products.size).sum(
+    id => outlooks[id].sold.value() * bakery.products[id].price.units
+      - denominator.value() * mix[id] * bakery.products[id].tray_cost.units
+  )
 
   var cents = Integer.from_int(0)
   for id, product in bakery.products {

@@ -35,9 +35,19 @@ pub fn covers_orders(bakery: Bakery, mix: Mix) -> Bool {
   every id, product in bakery.products { mix[id] * product.tray_size >= product.standing_order }
 }
 
-// Returns what's on sale once the standing orders are set aside.
+// What's on sale once the standing orders are set aside.
+pub spec fn on_sale(bakery: Bakery, mix: Mix) -> Shelf {
+  [spare(bakery, mix, 0), spare(bakery, mix, 1), spare(bakery, mix, 2), spare(bakery, mix, 3)]
+}
+
+pub spec fn spare(bakery: Bakery, mix: Mix, id: ProductId) -> Stock {
+  product = bakery.products.get(id) else return 0
+  max(mix[id] * product.tray_size - product.standing_order, 0)
+}
+
 pub fn opening_shelf(bakery: Bakery, mix: Mix) -> Shelf {
   require covers_orders(bakery, mix)
+  claim result == on_sale(bakery, mix)
   claim every id, product in bakery.products {
     result[id] + product.standing_order == mix[id] * product.tray_size
   }

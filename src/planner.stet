@@ -8,6 +8,10 @@ import ./shortlist
 pub fn recommend(bakery: Bakery) -> Forecast {
   // The mix fits the oven and covers the standing orders, and there's one whenever that's possible.
   claim if succeeds { mixes.is_allowed(bakery, result.mix) }
+  claim if succeeds {
+    forecast.is_exact(bakery, result) and forecast.adds_up(bakery, result)
+  }
+
   claim if fails {
     every mix: Mix { not mixes.is_allowed(bakery, mix) }
   }

@@ -1,5 +1,6 @@
-// What "every sequence of customers" means. The claims about the walk are stated in these terms.
-import ./bakery { Preference, ProductId }
+// What "every sequence of customers" means. The claims about forecasts are stated in these terms.
+import big { power }
+import ./bakery { Crowd, Preference, ProductId }
 import ./counter { Shelf, Stock }
 
 // A number that can be read off a shelf.
@@ -40,6 +41,29 @@ pub spec fn led_by(
   leader = leaders.last() else return 0
   led_by(leaders[..leaders.size - 1], preferences, shelf, behind, measure)
     + leader.odds * over_sequences(preferences, after_visit(leader, shelf), behind, measure)
+}
+
+// The measure at closing time, added up over the crowds of at most `longest` customers. A smaller
+// crowd's sequences are weighted up, as if the rest had come and bought nothing.
+pub spec fn over_crowds(
+  crowds: [Crowd],
+  preferences: [Preference],
+  opening: Shelf,
+  longest: Int,
+  measure: Measure,
+) -> Int {
+  crowd = crowds.last() else return 0
+  others = over_crowds(crowds[..crowds.size - 1], preferences, opening, longest, measure)
+  if crowd.customers > longest { return others }
+  others
+    + crowd.odds * power(all_odds(preferences), longest - crowd.customers)
+      * over_sequences(preferences, opening, crowd.customers, measure)
+}
+
+pub spec fn all_odds(preferences: [Preference]) -> Int {
+  claim result >= preferences.size
+
+  preferences.sum(preference => Int(preference.odds))
 }
 
 pub spec fn after_visit(preference: Preference, shelf: Shelf) -> Shelf {
