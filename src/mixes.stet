@@ -70,12 +70,6 @@ pub fn room_for(bakery: Bakery, mix: Mix, id: ProductId) -> Int {
   (bakery.oven_space - space_used(bakery, mix)) / bakery.products[id].tray_space
 }
 
-// Returns the most that the counter could ever sell of a product.
-pub fn most_sales(bakery: Bakery, id: ProductId) -> Count {
-  is_wanted = bakery.preferences.any(wish => wish.favorite == id or wish.second_choice == id)
-  if is_wanted { bakery.largest_crowd() } else { 0 }
-}
-
 // Returns the mix that just covers the standing orders.
 pub fn smallest(bakery: Bakery) -> Mix {
   claim covers_orders(bakery, result)
@@ -91,9 +85,9 @@ pub fn smallest(bakery: Bakery) -> Mix {
   mix
 }
 
-// Lists every mix that covers the standing orders and fits the oven, apart from those with a tray
-// that nobody could ever reach. Such a tray changes no sale, so it can only lower the profit.
-pub fn candidates(bakery: Bakery) -> List<Mix> {
+// Lists every mix that covers the standing orders and fits the oven, with no more trays of a
+// product than its limit, unless its standing order needs them.
+pub fn candidates(bakery: Bakery, limits: Mix) -> List<Mix> {
   claim if succeeds {
     result.size > 0 and every mix in result { is_allowed(bakery, mix) }
   }
@@ -107,21 +101,20 @@ pub fn candidates(bakery: Bakery) -> List<Mix> {
   if needed > bakery.oven_space { fail OvenTooSmall { needed, available: bakery.oven_space } }
 
   var mixes: List<Mix> = [base]
-  for id in 0..bakery.products.size { mixes = with_more_trays(bakery, mixes, id) }
+  for id in 0..bakery.products.size { mixes = with_more_trays(bakery, mixes, id, limits[id]) }
   mixes
 }
 
 // Returns these mixes, each followed by the ones that add trays of one product to it.
-fn with_more_trays(bakery: Bakery, mixes: [Mix], id: ProductId) -> List<Mix> {
+fn with_more_trays(bakery: Bakery, mixes: [Mix], id: ProductId, limit: Count) -> List<Mix> {
   proved require id < bakery.products.size, every mix in mixes { is_allowed(bakery, mix) }
   claim every mix in result { is_allowed(bakery, mix) }
   claim result.size >= mixes.size
 
-  most_useful = trays_for(bakery.products[id], most_sales(bakery, id))
   var larger = List<Mix>()
   for mix in mixes {
     larger.push(mix)
-    for extra in 0..min(most_useful - mix[id], room_for(bakery, mix, id)) {
+    for extra in 0..min(limit - mix[id], room_for(bakery, mix, id)) {
       larger.push(with_trays(bakery, mix, id, extra + 1))
     }
   }

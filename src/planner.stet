@@ -4,6 +4,7 @@ import ./bakery { Bakery }
 import ./forecast { Forecast }
 import ./mixes { Mix }
 import ./shortlist
+import ./tray_limits
 
 pub fn recommend(bakery: Bakery) -> Forecast {
   // The mix fits the oven and covers the standing orders, and there's one whenever that's possible.
@@ -16,7 +17,8 @@ pub fn recommend(bakery: Bakery) -> Forecast {
     every mix: Mix { not mixes.is_allowed(bakery, mix) }
   }
 
-  contenders = shortlist.contenders(bakery, mixes.candidates(bakery))
+  candidates = mixes.candidates(bakery, tray_limits.most_worth_baking(bakery))
+  contenders = shortlist.contenders(bakery, candidates)
   best_of(bakery, parallel.map(contenders, mix => forecast.of_mix(bakery, mix)))
 }
 

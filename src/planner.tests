@@ -66,3 +66,13 @@ test "the recommendation is the best of every mix that the model tries" (sketch:
   mix = recommend(shop).mix
   expect [Int(mix[0]), mix[1], mix[2], mix[3]] == model.best_mix(shop)
 }
+
+// These mornings are too long for the model, and roomy enough for the tray limits to matter.
+test "the shortcuts lose nothing against forecasting every mix" (sketch: Sketch) {
+  var shop = sketch.build()
+  shop.oven_space += 3
+  for edit crowd in shop.crowds { crowd.customers = crowd.customers * 2 + 1 }
+
+  forecasts = mixes.candidates(shop, samples.no_limits).map(mix => forecast.of_mix(shop, mix))
+  expect recommend(shop) == best_of(shop, forecasts)
+}

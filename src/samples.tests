@@ -1,5 +1,9 @@
 // Bakeries for the tests: one to work out by hand, and small generated ones.
 import ./bakery { Bakery, Crowd, Money, Preference, Product }
+import ./mixes { Mix }
+
+// Tray limits that leave it to the oven.
+pub const no_limits: Mix = [1_000_000_000; 4]
 
 // One or two customers, who mostly want cheese bread. Some would settle for a roll.
 pub fn corner_bakery() -> Bakery {

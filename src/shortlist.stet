@@ -31,7 +31,7 @@ fn profit_bounds(bakery: Bakery, candidates: [Mix]) -> List<Bounds> {
 
 // Estimates each candidate's takings at the counter, in cents, averaged over the crowds.
 fn counter_takings(bakery: Bakery, candidates: [Mix]) -> List<F64> {
-  var table = Takings(bakery)
+  var table = Takings(bakery, candidates)
   positions = candidates.map(mix => table.position(mixes.opening_shelf(bakery, mix)))
   var cents = List.filled(candidates.size, 0.0)
   for customers in 1..=bakery.largest_crowd() {

@@ -3,7 +3,7 @@ import ./forecast
 import ./samples { Sketch, corner_bakery }
 
 fn expect_bounds_hold(shop: Bakery) {
-  candidates = mixes.candidates(shop)
+  candidates = mixes.candidates(shop, samples.no_limits)
   for at, bounds in profit_bounds(shop, candidates) {
     exact = forecast.of_mix(shop, candidates[at])
     cents = exact.profit_cents.divide_to_float(exact.denominator) else panic("it's finite")
@@ -27,5 +27,5 @@ test "the bounds hold for a long morning, with huge prices and lopsided odds" {
 
 test "a clear winner is the only contender" {
   shop = corner_bakery()
-  expect contenders(shop, mixes.candidates(shop)) == [[1, 1, 0, 0]]
+  expect contenders(shop, mixes.candidates(shop, samples.no_limits)) == [[1, 1, 0, 0]]
 }

@@ -1,4 +1,4 @@
-// Estimates the counter's takings for every shelf that the oven could fill, all at once, in floats.
+// Estimates the counter's takings in floats, for all the candidate mixes at once.
 //
 // It works backward from closing time. With one more customer to come, a shelf is worth what that
 // customer pays, plus the worth of the shelf that they leave.
@@ -30,17 +30,16 @@ data Row {
 data Visit { cents: F64, buys: [F64; max_products], leaves: F64 }
 
 // Starts at closing time, when every shelf is worth nothing.
-pub fn Takings.new(bakery: Bakery) -> Takings {
-  var most_sales: Shelf = [0; max_products]
-  for id in 0..bakery.products.size { most_sales[id] = mixes.most_sales(bakery, id) }
+pub fn Takings.new(bakery: Bakery, candidates: [Mix]) -> Takings {
+  most_sales = most_sales_of(bakery, candidates)
 
   // The table begins with a row of zeros, which stands in for the sale of what's out of stock.
-  var size = most_stock(bakery, [0; max_products], 0) + 1
+  var size = most_stock(bakery, most_sales, [0; max_products], 0) + 1
   var rows = List<Row>(), row_starts = Map<Shelf, Int>()
-  for first in first_shelves(bakery) {
+  for first in first_shelves(bakery, most_sales) {
     var row = Row {
       start: size,
-      size: most_stock(bakery, first, 0) + 1,
+      size: most_stock(bakery, most_sales, first, 0) + 1,
       in_stock: 0,
       after_sale: [0; max_products - 1],
     }
@@ -60,13 +59,24 @@ pub fn Takings.new(bakery: Bakery) -> Takings {
   Takings { cents: List.filled(size, 0.0), rows, row_starts, visits, most_sales }
 }
 
+// Returns the most of each product that any of these mixes could sell at the counter.
+fn most_sales_of(bakery: Bakery, candidates: [Mix]) -> Shelf {
+  var most: Shelf = [0; max_products]
+  for mix in candidates {
+    for id, stock in mixes.opening_shelf(bakery, mix) { most[id] = max(most[id], stock) }
+  }
+
+  for edit stock in most { stock = min(stock, bakery.largest_crowd()) }
+  most
+}
+
 // Lists, in order, the shelves that the oven could fill and that have none of the first product.
-fn first_shelves(bakery: Bakery) -> List<Shelf> {
+fn first_shelves(bakery: Bakery, most_sales: Shelf) -> List<Shelf> {
   var shelves: List<Shelf> = [[0; max_products]]
   for id in 1..bakery.products.size {
     var fuller = List<Shelf>()
     for shelf in shelves {
-      for stock in 0..=most_stock(bakery, shelf, id) {
+      for stock in 0..=most_stock(bakery, most_sales, shelf, id) {
         var stocked = shelf
         stocked[id] = stock
         fuller.push(stocked)
@@ -80,11 +90,11 @@ fn first_shelves(bakery: Bakery) -> List<Shelf> {
 }
 
 // Returns the most of one product that could be baked beside this shelf, and could be sold.
-fn most_stock(bakery: Bakery, shelf: Shelf, id: ProductId) -> Int {
+fn most_stock(bakery: Bakery, most_sales: Shelf, shelf: Shelf, id: ProductId) -> Int {
   var mix: Mix = [0; max_products]
   for other, product in bakery.products { mix[other] = mixes.trays_for(product, shelf[other]) }
   mix[id] += mixes.room_for(bakery, mix, id)
-  min(mixes.opening_shelf(bakery, mix)[id], mixes.most_sales(bakery, id))
+  min(mixes.opening_shelf(bakery, mix)[id], most_sales[id])
 }
 
 fn visit(bakery: Bakery, in_stock: Int) -> Visit {

@@ -4,11 +4,12 @@ import ./samples { Sketch }
 
 test "every mix's takings are the model's, to within rounding" (sketch: Sketch) {
   customers = sketch.crowds[0].customers
-  var shop = Bakery { ..sketch.build(), crowds: [Crowd { customers, odds: 1 }] }
-  var table = Takings(shop)
+  shop = Bakery { ..sketch.build(), crowds: [Crowd { customers, odds: 1 }] }
+  candidates = mixes.candidates(shop, samples.no_limits)
+  var table = Takings(shop, candidates)
   for _ in 0..customers { table.add_customer() }
 
-  for mix in mixes.candidates(shop) {
+  for mix in candidates {
     expected = model.expected(shop, [mix[0], mix[1], mix[2], mix[3]])
     var numerator = 0
     for id, product in shop.products {

@@ -1,0 +1,61 @@
+#!/bin/sh
+# Runs the built program, $PROGRAM, on a busy morning with a roomy oven, and on the largest numbers
+# that a file may hold.
+set -eu
+
+cat > busy.json <<'END'
+{
+  "oven_space": 40,
+  "products": [
+    {"name": "cheese", "tray_size": 16, "tray_cost": 28, "price": 4.5, "standing_order": 10},
+    {"name": "roll", "tray_size": 20, "tray_cost": 12, "price": 1.5, "standing_order": 20},
+    {"name": "sonho", "tray_size": 12, "tray_cost": 30, "price": 6},
+    {"name": "broa", "tray_size": 10, "tray_cost": 12.5, "price": 3.5}
+  ],
+  "crowds": [
+    {"customers": 80, "odds": 25}, {"customers": 100, "odds": 50}, {"customers": 120, "odds": 25}
+  ],
+  "preferences": [
+    {"favorite": "cheese", "second_choice": "roll", "odds": 25},
+    {"favorite": "cheese", "odds": 15},
+    {"favorite": "roll", "second_choice": "broa", "odds": 10},
+    {"favorite": "roll", "odds": 20},
+    {"favorite": "sonho", "second_choice": "cheese", "odds": 10},
+    {"favorite": "sonho", "odds": 10},
+    {"favorite": "broa", "second_choice": "roll", "odds": 10}
+  ]
+}
+END
+cat > expected <<'END'
+Bake 9 trays, using 9 of 40 oven spaces.
+
+Product  Trays  Baked  Ordered   Sold  Left over  Sells out
+cheese       3     48       10  45.95       2.05      62.8%
+roll         3     60       20  52.60       7.40      25.3%
+sonho        2     24        0  19.38       4.62      23.4%
+broa         1     10        0   8.73       1.27      55.4%
+
+Expected profit: 240.05
+Sold and left over are averages, and sold includes the standing orders.
+END
+"$PROGRAM" busy.json > out
+diff expected out
+
+# The standing orders pay 2 * 10^18 and cost 2 * 10^9. The 20 customers pay 2 * 10^10, and their two
+# trays cost 2 * 10^9.
+max=1000000000
+cat > huge.json <<END
+{
+  "oven_space": $max,
+  "products": [
+    {"name": "a", "tray_size": $max, "tray_cost": $max, "price": $max, "standing_order": $max},
+    {"name": "b", "tray_size": $max, "tray_cost": $max, "price": $max, "standing_order": $max},
+    {"name": "c", "tray_size": 1, "tray_space": $max, "tray_cost": 0, "price": $max}
+  ],
+  "crowds": [{"customers": 20, "odds": $max}],
+  "preferences": [{"favorite": "a", "odds": $max}, {"favorite": "b", "odds": $max}]
+}
+END
+"$PROGRAM" huge.json > out
+grep -qxF "Bake 4 trays, using 4 of $max oven spaces." out
+grep -qxF "Expected profit: 2000000016000000000.00" out
