@@ -6,7 +6,17 @@ import ./counter { Shelf, Stock }
 // A number that can be read off a shelf.
 pub type Measure = sold(ProductId, baked: Stock) | left_over(ProductId) | sold_out(ProductId)
 
+pub spec fn meaning(measure: Measure, shelf: Shelf) -> Int {
+  match measure {
+    :sold(product, baked) => baked - shelf[product]
+    :left_over(product) => shelf[product]
+    :sold_out(product) => if shelf[product] > 0 { 0 } else { 1 }
+  }
+}
+
 pub fn Measure.on(self, shelf: Shelf) -> Int {
+  claim result == meaning(self, shelf)
+
   match self {
     :sold(product, baked) => baked - shelf[product]
     :left_over(product) => shelf[product]
@@ -24,7 +34,7 @@ pub spec fn over_sequences(
 ) -> Int {
   decreases (customers, 0)
 
-  if customers <= 0 { return measure.on(shelf) }
+  if customers <= 0 { return meaning(measure, shelf) }
   led_by(preferences, preferences, shelf, customers - 1, measure)
 }
 
