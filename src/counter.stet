@@ -52,10 +52,7 @@ pub fn demand(preferences: [Preference], shelf: Shelf) -> Demand {
   }
 
   var buys = [0; max_products], leaves = 0
-  for at, preference in preferences {
-    invariant leaves == odds_of(preferences[..at], shelf, none)
-    invariant every id in 0..max_products { buys[id] == odds_of(preferences[..at], shelf, id) }
-
+  for preference in preferences {
     match choice(preference, shelf) {
       some(product) => buys[product] += preference.odds
       none => leaves += preference.odds

@@ -95,9 +95,6 @@ proof fn leaders_balance(
     sequences_balance(preferences, rest, behind, id, baked)
 
     whole = power(all_odds(preferences), behind)
-    prove all_odds(leaders) == all_odds(leaders[..leaders.size - 1]) + leader.odds
-    prove whole >= 0 and rest[id] <= shelf[id]
-    prove over_sequences(preferences, rest, behind, :left_over(id)) <= shelf[id] * whole
     prove leader.odds * over_sequences(preferences, rest, behind, :left_over(id))
       <= leader.odds * shelf[id] * whole
   }

@@ -36,9 +36,7 @@ proof fn by_outcome(
   measure: Measure,
 ) {
   claim outcomes_of(leaders, preferences, shelf, max_products, waiting, measure)
-      == sequences.led_by(leaders, preferences, shelf, waiting, measure) by {
-    unfold outcomes_of(leaders, preferences, shelf, max_products, waiting, measure) 5
-  }
+    == sequences.led_by(leaders, preferences, shelf, waiting, measure)
 
   if leaders.size > 0 {
     by_outcome(leaders[..leaders.size - 1], preferences, shelf, waiting, measure)
