@@ -1,5 +1,7 @@
 // These tests run the real main on a simulated machine.
 import server/scenarios { CommandResult, run_command, start_command }
+import ./model_report
+import ./samples { Sketch }
 
 // The morning that forecast.tests works out by hand.
 const corner = """
@@ -61,6 +63,48 @@ test "--exact prints fractions" with scenarios {
   with_tool(() => {
     expect run_command("corner.json --exact") == CommandResult { stdout: expected }
   })
+}
+
+// Runs the program, and returns what it prints with single spaces between the columns.
+fn printed_lines(arguments: Str, file: Str) -> List<Text> {
+  run = run_command(arguments, input: file)
+  expect run.exit_code == 0 and run.stderr.is_empty()
+  run.stdout.lines().map(line => line.words().list().join(" "))
+}
+
+test "the printed report is the model's, rounded or exact" (sketch: Sketch) with scenarios {
+  shop = sketch.build()
+  with_tool(() => {
+    expect printed_lines("", samples.file_of(shop)) == model_report.lines(shop, is_exact: false)
+    expect printed_lines("--exact", samples.file_of(shop))
+      == model_report.lines(shop, is_exact: true)
+  })
+}
+
+// Reads "12", "0.75" or "3/4" as a numerator and a denominator.
+fn read_figure(figure: Str) -> (Int, Int) {
+  (top, bottom) = figure.cut('/')
+  digits = top.replace(".", "").to_int() else panic("a figure is a number")
+  if top.has('.') { return (digits, 100) }
+  (digits, (bottom else "1").to_int() else panic("a denominator is a number"))
+}
+
+test "each printed row adds up to what's baked" (sketch: Sketch) with scenarios {
+  shop = sketch.build()
+  with_tool(
+    () => for arguments in ["", "--exact"] {
+      rows =
+        printed_lines(arguments, samples.file_of(shop)).filter(row => row.starts_with("product"))
+      expect rows.size == shop.products.size
+      for row in rows {
+        [_, _, _, baked, _, sold, left_over, ..] = row.words().list() else panic("a row has cells")
+        (sold_top, sold_bottom) = read_figure(sold)
+        (left_top, left_bottom) = read_figure(left_over)
+        expect sold_top * left_bottom + left_top * sold_bottom
+          == read_figure(baked).0 * sold_bottom * left_bottom
+      }
+    }
+  )
 }
 
 test "standing orders that overfill the oven exit with 1" with scenarios {

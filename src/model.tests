@@ -80,7 +80,7 @@ pub fn best_mix(bakery: Bakery) -> [Int; 4] {
     else panic("the standing orders fit")
 }
 
-fn space(bakery: Bakery, trays: [Int; 4]) -> Int {
+pub fn space(bakery: Bakery, trays: [Int; 4]) -> Int {
   var total = 0
   for id, product in bakery.products { total += trays[id] * product.tray_space }
   total

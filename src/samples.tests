@@ -87,3 +87,23 @@ fn PreferenceSketch.preference(self, product_count: Int) -> Preference {
     odds: @odds,
   }
 }
+
+// Writes a bakery out as its baker would.
+pub fn file_of(bakery: Bakery) -> Text {
+  products = bakery.products.map(product => """
+    \{"name": "{product.name}", "tray_size": {product.tray_size}, "price": {product.price},
+     "tray_space": {product.tray_space}, "tray_cost": {product.tray_cost},
+     "standing_order": {product.standing_order}}
+    """)
+  crowds = bakery.crowds.map(crowd => "\{\"customers\": {crowd.customers}, \"odds\": {crowd.odds}}")
+  preferences = bakery.preferences.map(preference => {
+    favorite = bakery.products[preference.favorite].name
+    second = preference.second_choice.map(id => "\"{bakery.products[id].name}\"") else "null"
+    "\{\"favorite\": \"{favorite}\", \"second_choice\": {second}, \"odds\": {preference.odds}}"
+  })
+
+  """
+    \{"oven_space": {bakery.oven_space}, "products": [{products.join(", ")}],
+     "crowds": [{crowds.join(", ")}], "preferences": [{preferences.join(", ")}]}
+    """
+}
