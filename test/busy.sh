@@ -3,29 +3,7 @@
 # that a file may hold.
 set -eu
 
-cat > busy.json <<'END'
-{
-  "oven_space": 40,
-  "products": [
-    {"name": "cheese", "tray_size": 16, "tray_cost": 28, "price": 4.5, "standing_order": 10},
-    {"name": "roll", "tray_size": 20, "tray_cost": 12, "price": 1.5, "standing_order": 20},
-    {"name": "sonho", "tray_size": 12, "tray_cost": 30, "price": 6},
-    {"name": "broa", "tray_size": 10, "tray_cost": 12.5, "price": 3.5}
-  ],
-  "crowds": [
-    {"customers": 80, "odds": 25}, {"customers": 100, "odds": 50}, {"customers": 120, "odds": 25}
-  ],
-  "preferences": [
-    {"favorite": "cheese", "second_choice": "roll", "odds": 25},
-    {"favorite": "cheese", "odds": 15},
-    {"favorite": "roll", "second_choice": "broa", "odds": 10},
-    {"favorite": "roll", "odds": 20},
-    {"favorite": "sonho", "second_choice": "cheese", "odds": 10},
-    {"favorite": "sonho", "odds": 10},
-    {"favorite": "broa", "second_choice": "roll", "odds": 10}
-  ]
-}
-END
+# slow/busy_is_best.sh shows that this mix is the best.
 cat > expected <<'END'
 Bake 9 trays, using 9 of 40 oven spaces.
 
@@ -38,7 +16,7 @@ broa         1     10        0   8.73       1.27      55.4%
 Expected profit: 240.05
 Sold and left over are averages, and sold includes the standing orders.
 END
-"$PROGRAM" busy.json > out
+"$PROGRAM" "$(dirname "$0")/busy.json" > out
 diff expected out
 
 # The standing orders pay 2 * 10^18 and cost 2 * 10^9. The 20 customers pay 2 * 10^10, and their two

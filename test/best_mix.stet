@@ -1,0 +1,112 @@
+// Checks that the built program finds the best mix on mornings of a real size: the ones that the
+// other scripts pin, and generated ones. Given a file, it checks just that one. It uses none of the
+// program's code.
+import error
+import exec
+import io
+import json { Json }
+import random { Rng }
+import ./reference { Bakery, Crowd, Preference, Product, Trays }
+
+const padaria: [u8] = embed "../examples/padaria.json"
+const busy: [u8] = embed "busy.json"
+const generated_count = 24
+
+// The reference works in floats, which are good to far less than this.
+const float_error = 1e-6
+
+fn main() {
+  if Env.args() is [file] {
+    return check(file, json.decode_strict<Bakery>(io.read("{file}")))
+  }
+
+  // slow/busy_is_best.sh gives the busy morning its whole oven.
+  check("padaria.json", json.decode_strict<Bakery>(padaria))
+  check("busy.json in a smaller oven", Bakery {
+    ..json.decode_strict<Bakery>(busy),
+    oven_space: 11,
+  })
+
+  for seed in 0..generated_count {
+    var rng = random.new(seed)
+    check("seed {seed}", generated(edit rng))
+  }
+}
+
+fn check(name: Str, bakery: Bakery) {
+  (trays, printed_profit) = recommendation(bakery)
+  rivals = reference.mixes_that_may_earn(bakery, printed_profit - 0.01)
+  at = rivals.find(trays) else fail wrong(name, bakery, "{trays} isn't allowed, or can't earn that")
+  profits = reference.profits(bakery, rivals)
+  if (profits[at] - printed_profit).abs() > 0.005 + float_error {
+    fail wrong(name, bakery, "{trays} earns {profits[at]}, and not {printed_profit}")
+  }
+
+  if profits.find_where(profit => profit > profits[at] + float_error) is some(better) {
+    fail wrong(name, bakery, "{rivals[better]} earns more than {trays}")
+  }
+
+  Console.print("{name}: {trays} is the best of {rivals.size} that could come close")
+}
+
+fn wrong(name: Str, bakery: Bakery, reason: Str) -> error.Error {
+  Console.print(json.encode(bakery))
+  error.other("{name}: {reason}")
+}
+
+// Runs the program, and reads the mix and the profit off its report.
+fn recommendation(bakery: Bakery) -> (Trays, F64) {
+  program: Path = "{Env.get("PROGRAM") else panic("stet sets PROGRAM")}"
+  io.save("bakery.json", json.encode(bakery))
+  lines = exec.output("{program} bakery.json", timeout: 5m).lines()
+
+  var trays = [0; 4]
+  for id, product in bakery.products {
+    trays[id] = number_after(product.name, lines).to_int() else panic("trays are whole")
+  }
+
+  (trays, number_after("Expected profit:", lines).to_float() else panic("a profit is a number"))
+}
+
+fn number_after(label: Str, lines: [Str]) -> Text {
+  rest = lines.filter_map(line => line.strip_prefix(label)).first() else panic("a line is missing")
+  rest.words().first() else panic("a figure is missing")
+}
+
+// Trays hold 4 to 20 items, and up to 120 customers of up to 10 kinds come. Some trays are free
+// and some never pay, and the oven is sometimes tight and sometimes roomy.
+fn generated(edit rng: Rng) -> Bakery {
+  var products = List<Product>(), oven_space = rng.between(3, 12)
+  for name in ["a:", "b:", "c:", "d:"][..rng.between(3, 4)] {
+    tray_size = rng.between(4, 20)
+    price_cents = rng.between(50, 800)
+    cost_percent = if rng.chance(0.1) { 0 } else { rng.between(15, 105) }
+    product = Product {
+      name,
+      tray_size,
+      tray_space: if rng.chance(0.25) { rng.between(2, 3) } else { 1 },
+      tray_cost: reference.Money.units(tray_size * price_cents * cost_percent / 100),
+      price: reference.Money.units(price_cents),
+      standing_order: if rng.chance(0.5) { rng.between(1, 30) } else { 0 },
+    }
+
+    oven_space += product.standing_order.ceil_div(tray_size) * product.tray_space
+    products.push(product)
+  }
+
+  var crowds = List<Crowd>(), preferences = List<Preference>()
+  for _ in 0..rng.between(1, 5) {
+    crowds.push(Crowd { customers: rng.between(20, 120), odds: rng.between(1, 50) })
+  }
+
+  for _ in 0..rng.between(4, 10) {
+    choices = rng.sample(products.map(product => product.name), 2)
+    preferences.push(Preference {
+      favorite: choices[0],
+      second_choice: if rng.chance(0.6) { choices[1] } else { none },
+      odds: rng.between(1, 40),
+    })
+  }
+
+  Bakery { oven_space, products, crowds, preferences }
+}
