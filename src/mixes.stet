@@ -2,6 +2,8 @@
 import ./bakery { Bakery, Count, Product, ProductId, max_products }
 import ./counter { Shelf, Stock }
 
+part proofs/mixes
+
 // Whole trays, by product. A bakery with three products has none of the fourth.
 pub type Mix = [Count; max_products]
 
@@ -21,6 +23,13 @@ pub spec fn is_allowed(bakery: Bakery, mix: Mix) -> Bool {
       mix[id] == 0
     }
   }
+}
+
+// The same mix, with this many trays of one product.
+pub spec fn with_count(mix: Mix, id: ProductId, count: Count) -> Mix {
+  var changed = mix
+  changed[id] = count
+  changed
 }
 
 pub fn space_used(bakery: Bakery, mix: Mix) -> Int {
@@ -73,6 +82,10 @@ pub fn room_for(bakery: Bakery, mix: Mix, id: ProductId) -> Int {
 // Returns the mix that just covers the standing orders.
 pub fn smallest(bakery: Bakery) -> Mix {
   claim covers_orders(bakery, result)
+  claim every id, product in bakery.products {
+    (result[id] - 1) * product.tray_size < product.standing_order
+  }
+
   claim every id in bakery.products.size..max_products { result[id] == 0 }
   claim every mix: Mix {
     if is_allowed(bakery, mix) {
@@ -85,11 +98,24 @@ pub fn smallest(bakery: Bakery) -> Mix {
   mix
 }
 
+// No product has more trays than its limit, unless its standing order needs them.
+pub spec fn is_within(bakery: Bakery, limits: Mix, mix: Mix) -> Bool {
+  every id, product in bakery.products {
+    mix[id] <= limits[id] or (mix[id] - 1) * product.tray_size < product.standing_order
+  }
+}
+
 // Lists every mix that covers the standing orders and fits the oven, with no more trays of a
 // product than its limit, unless its standing order needs them.
 pub fn candidates(bakery: Bakery, limits: Mix) -> List<Mix> {
   claim if succeeds {
     result.size > 0 and every mix in result { is_allowed(bakery, mix) }
+  }
+
+  claim if succeeds {
+    every mix: Mix {
+      if is_allowed(bakery, mix) and is_within(bakery, limits, mix) { result.has(mix) }
+    }
   }
 
   claim if fails {
@@ -101,7 +127,15 @@ pub fn candidates(bakery: Bakery, limits: Mix) -> List<Mix> {
   if needed > bakery.oven_space { fail OvenTooSmall { needed, available: bakery.oven_space } }
 
   var mixes: List<Mix> = [base]
-  for id in 0..bakery.products.size { mixes = with_more_trays(bakery, mixes, id, limits[id]) }
+  for id in 0..bakery.products.size {
+    invariant mixes.size > 0 and every mix in mixes { is_allowed(bakery, mix) }
+    invariant lists_all(bakery, limits, base, id, mixes)
+
+    larger = with_more_trays(bakery, mixes, id, limits[id])
+    proof one_more_product(bakery, limits, base, id, mixes, larger)
+    mixes = larger
+  }
+
   mixes
 }
 
@@ -110,13 +144,24 @@ fn with_more_trays(bakery: Bakery, mixes: [Mix], id: ProductId, limit: Count) ->
   proved require id < bakery.products.size, every mix in mixes { is_allowed(bakery, mix) }
   claim every mix in result { is_allowed(bakery, mix) }
   claim result.size >= mixes.size
+  claim every mix in mixes { lists_more(bakery, mix, id, limit, result) }
 
   var larger = List<Mix>()
-  for mix in mixes {
+  for at, mix in mixes {
+    invariant every done in mixes[..at] { lists_more(bakery, done, id, limit, larger) }
+
+    spec before = larger
     larger.push(mix)
     for extra in 0..min(limit - mix[id], room_for(bakery, mix, id)) {
+      invariant before.is_prefix_of(larger), larger.size == before.size + extra + 1
+      invariant every count in mix[id]..=mix[id] + extra {
+        larger[before.size + count - mix[id]] == with_count(mix, id, count)
+      }
+
       larger.push(with_trays(bakery, mix, id, extra + 1))
     }
+
+    prove lists_more(bakery, mix, id, limit, larger)
   }
 
   larger
@@ -125,7 +170,7 @@ fn with_more_trays(bakery: Bakery, mixes: [Mix], id: ProductId, limit: Count) ->
 fn with_trays(bakery: Bakery, mix: Mix, id: ProductId, extra: Int) -> Mix {
   proved require id < bakery.products.size, is_allowed(bakery, mix)
   proved require 0 <= extra <= room_for(bakery, mix, id)
-  claim is_allowed(bakery, result)
+  claim is_allowed(bakery, result), result == with_count(mix, id, mix[id] + extra)
 
   var grown = mix
   grown[id] += extra
