@@ -3,6 +3,7 @@ import big { Integer, power }
 import ./bakery { Bakery, Count, Crowd, Preference, ProductId }
 import ./counter { Shelf, Stock }
 import ./mixes { Mix }
+import ./ranking
 import ./sequences { Measure, all_odds, over_crowds, over_sequences }
 import ./shelves { Shelves }
 
@@ -73,6 +74,7 @@ pub spec fn adds_up(bakery: Bakery, forecast: Forecast) -> Bool {
 pub fn of_mix(bakery: Bakery, mix: Mix) -> Forecast {
   require mixes.covers_orders(bakery, mix)
   claim result.mix == mix, is_exact(bakery, result), adds_up(bakery, result)
+  claim result.profit_cents.value() == ranking.profit_of(bakery, mix)
 
   denominator = common_denominator(bakery)
   outlooks = outlooks_of(bakery, mix)

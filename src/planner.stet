@@ -3,6 +3,7 @@ import parallel
 import ./bakery { Bakery }
 import ./forecast { Forecast }
 import ./mixes { Mix }
+import ./ranking { is_no_worse, profit_of }
 import ./shortlist
 import ./tray_limits
 
@@ -22,10 +23,14 @@ pub fn recommend(bakery: Bakery) -> Forecast {
   best_of(bakery, parallel.map(contenders, mix => forecast.of_mix(bakery, mix)))
 }
 
-// Of those that tie, this returns the first.
 fn best_of(bakery: Bakery, forecasts: [Forecast]) -> Forecast {
   require forecasts.size > 0
+  proved require every each in forecasts {
+    each.profit_cents.value() == profit_of(bakery, each.mix)
+  }
+
   claim forecasts.has(result)
+  claim every rival in forecasts { is_no_worse(bakery, result.mix, rival.mix) }
   claim every rival in forecasts { rival.profit_cents.value() <= result.profit_cents.value() }
 
   var best = 0
@@ -39,5 +44,5 @@ fn best_of(bakery: Bakery, forecasts: [Forecast]) -> Forecast {
 fn is_better(bakery: Bakery, a: Forecast, b: Forecast) -> Bool {
   order = a.profit_cents.compare(b.profit_cents)
   if order != 0 { return order > 0 }
-  mixes.space_used(bakery, a.mix) < mixes.space_used(bakery, b.mix)
+  (mixes.space_used(bakery, a.mix), a.mix) < (mixes.space_used(bakery, b.mix), b.mix)
 }

@@ -44,6 +44,20 @@ test "a tie goes to less oven space, and then to fewer trays of the earlier prod
   expect recommend(shop).mix == [1, 0, 0, 0]
 }
 
+test "a tie doesn't depend on the order in which the mixes are forecast" {
+  shop = Bakery {
+    oven_space: 2,
+    products: plain_products(),
+    crowds: [Crowd { customers: 1, odds: 1 }],
+    preferences: [Preference { favorite: 0, second_choice: 1, odds: 1 }],
+  }
+
+  tied: List<Mix> = [[1, 0, 0, 0], [0, 1, 0, 0]]
+  forecasts = tied.map(mix => forecast.of_mix(shop, mix))
+  expect best_of(shop, forecasts).mix == [0, 1, 0, 0]
+  expect best_of(shop, forecasts.reversed()).mix == [0, 1, 0, 0]
+}
+
 // The one item goes unsold only if nobody asks for it. That's about one chance in 10^25 for a, and
 // one in 10^19 for the others, so every float of the profit is the same.
 test "a difference that's too small for a float still decides" {
