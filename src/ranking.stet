@@ -27,3 +27,11 @@ pub spec fn is_no_worse(bakery: Bakery, a: Mix, b: Mix) -> Bool {
 
   (a[0], a[1], a[2], a[3]) <= (b[0], b[1], b[2], b[3])
 }
+
+pub proof fn profit_by_product(bakery: Bakery, mix: Mix) {
+  claim profit_of(bakery, mix)
+    == profit_from(bakery, mix, 0)
+      + profit_from(bakery, mix, 1)
+      + profit_from(bakery, mix, 2)
+      + profit_from(bakery, mix, 3)
+}

@@ -4,34 +4,72 @@
 // One more item on the shelf changes nothing until the product would have sold out, and then adds
 // at most its own price to the takings. So a tray earns the most when its product is the only one
 // on sale, and earns no more than the tray before it. One that doesn't pay even then never does.
-import ./bakery { Bakery, ProductId, max_products }
-import ./forecast
-import ./mixes { Mix }
+import big
+import ./bakery { Bakery, Count, Crowd, Preference, ProductId, max_products }
+import ./counter { Shelf }
+import ./forecast { all_mornings, expected }
+import ./mixes { Mix, is_allowed, on_sale, with_count }
+import ./ranking { profit_from, profit_of }
+import ./sequences { after_visit, led_by, over_crowds, over_sequences }
+
+part proofs/tray_limits
+
+// Any allowed mix with more trays of this product could drop one, and would earn no less.
+pub spec fn is_enough(bakery: Bakery, id: ProductId, limit: Count) -> Bool {
+  every mix: Mix {
+    if is_allowed(bakery, mix) and mix[id] > limit {
+      fewer = with_count(mix, id, mix[id] - 1)
+      is_allowed(bakery, fewer) and profit_of(bakery, fewer) >= profit_of(bakery, mix)
+    }
+  }
+}
 
 pub fn most_worth_baking(bakery: Bakery) -> Mix {
+  claim every id in 0..bakery.products.size { is_enough(bakery, id, result[id]) }
+
   var limits: Mix = [0; max_products]
   for id in 0..bakery.products.size { limits[id] = most_trays(bakery, id) }
   limits
 }
 
-fn most_trays(bakery: Bakery, id: ProductId) -> Int {
-  // Without the other standing orders, nothing else has to be baked.
+fn most_trays(bakery: Bakery, id: ProductId) -> Count {
+  proved require id < bakery.products.size
+  claim is_enough(bakery, id, result)
+
+  alone = with_one_order(bakery, id)
+  var mix = mixes.smallest(alone)
+  room = mixes.room_for(bakery, mixes.smallest(bakery), id)
+  proof oven_limits(bakery, mixes.smallest(bakery), id, room)
+  spec first = mix[id]
+  prove first == mixes.smallest(bakery)[id]
+  if room <= 0 { return mix[id] }
+
+  var profit = forecast.of_mix(alone, mix).profit_cents
+  for added in 0..room {
+    invariant has_only(id, mix), mix[id] == first + added, profit.value() == profit_of(alone, mix)
+
+    spec fewer = mix
+    mix[id] += 1
+    with_tray = forecast.of_mix(alone, mix).profit_cents
+    if with_tray.compare(profit) <= 0 {
+      proof never_pays(bakery, alone, id, fewer, mix)
+      return mix[id] - 1
+    }
+
+    profit = with_tray
+  }
+
+  mix[id]
+}
+
+// Without the other standing orders, nothing else has to be baked.
+fn with_one_order(bakery: Bakery, id: ProductId) -> Bakery {
+  claim has_one_order(bakery, id, result)
+
   var alone = bakery
   for other, edit product in alone.products {
     if other != id { product.standing_order = 0 }
   }
 
-  var mix = mixes.smallest(alone)
-  room = mixes.room_for(bakery, mixes.smallest(bakery), id)
-  if room <= 0 { return mix[id] }
-
-  var profit = forecast.of_mix(alone, mix).profit_cents
-  for _ in 0..room {
-    mix[id] += 1
-    with_tray = forecast.of_mix(alone, mix).profit_cents
-    if with_tray.compare(profit) <= 0 { return mix[id] - 1 }
-    profit = with_tray
-  }
-
-  mix[id]
+  alone
 }

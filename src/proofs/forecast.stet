@@ -148,6 +148,15 @@ proof fn exact_outlooks_balance(bakery: Bakery, mix: Mix, outlooks: [Outlook]) {
   }
 }
 
+// What isn't left over was sold.
+pub proof fn sold_is_the_rest(bakery: Bakery, opening: Shelf, id: ProductId, baked: Stock) {
+  claim all_mornings(bakery) > 0
+  claim expected(bakery, opening, :sold(id, baked))
+    == baked * all_mornings(bakery) - expected(bakery, opening, :left_over(id))
+
+  crowds_balance(bakery.crowds, bakery.preferences, opening, bakery.largest_crowd(), id, baked)
+}
+
 proof fn powers_multiply(base: Int, a: Int, b: Int) {
   require a >= 0, b >= 0
   claim power(base, a) * power(base, b) == power(base, a + b)
