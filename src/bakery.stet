@@ -10,6 +10,7 @@ pub type Count = Int where 0 <= it <= max_number
 pub type PositiveCount = Int where 1 <= it <= max_number
 pub type Amount = Decimal(2)
 pub type Money = Amount where 0 <= it <= 1_000_000_000
+pub type Cents = Int where 0 <= it <= 100 * max_number
 
 // A product's position in `Bakery.products`.
 pub type ProductId = Int where 0 <= it < max_products
@@ -50,4 +51,15 @@ pub fn Bakery.total_preference_odds(self) -> Int {
 // Returns the odds that exactly this many customers come.
 pub fn Bakery.odds_of_crowd(self, customers: Int) -> Int {
   @crowds.sum(crowd => if crowd.customers == customers { Int(crowd.odds) } else { 0 })
+}
+
+// A bakery with three products gets nothing for the fourth.
+pub fn Bakery.price_cents(self, id: ProductId) -> Cents {
+  if id < @products.size { @products[id].price.units } else { 0 }
+}
+
+pub fn Bakery.highest_price_cents(self) -> Cents {
+  claim every id in 0..max_products { @price_cents(id) <= result }
+
+  max(max(@price_cents(0), @price_cents(1)), max(@price_cents(2), @price_cents(3)))
 }

@@ -1,7 +1,7 @@
 part of forecast
 
 // Letting one more customer in scales the smaller crowds, and adds those of just that size.
-proof fn next_crowd(bakery: Bakery, opening: Shelf, longest: Count) {
+pub proof fn next_crowd(bakery: Bakery, opening: Shelf, longest: Count) {
   claim every measure: Measure {
     over_crowds(bakery.crowds, bakery.preferences, opening, -1, measure) == 0
       and over_crowds(bakery.crowds, bakery.preferences, opening, longest, measure)
@@ -16,7 +16,7 @@ proof fn next_crowd(bakery: Bakery, opening: Shelf, longest: Count) {
   }
 }
 
-spec fn odds_of_size(crowds: [Crowd], customers: Int) -> Int {
+pub spec fn odds_of_size(crowds: [Crowd], customers: Int) -> Int {
   crowds.sum(crowd => if crowd.customers == customers { Int(crowd.odds) } else { 0 })
 }
 

@@ -13,15 +13,14 @@ spec fn outcomes_of(
   decreases products
 
   if not (0 < products <= max_products) {
-    return counter.odds_of(leaders, shelf, none)
-      * over_sequences(preferences, shelf, waiting, measure)
+    return odds_of(leaders, shelf, none) * over_sequences(preferences, shelf, waiting, measure)
   }
 
   last = products - 1
   outcomes_of(leaders, preferences, shelf, last, waiting, measure)
-    + counter.odds_of(leaders, shelf, last) * over_sequences(
+    + odds_of(leaders, shelf, last) * over_sequences(
       preferences,
-      sequences.one_fewer(shelf, last),
+      one_fewer(shelf, last),
       waiting,
       measure,
     )
@@ -41,4 +40,41 @@ proof fn by_outcome(
   if leaders.size > 0 {
     by_outcome(leaders[..leaders.size - 1], preferences, shelf, waiting, measure)
   }
+}
+
+// The same, written out.
+pub proof fn first_outcomes(
+  preferences: [Preference],
+  shelf: Shelf,
+  behind: Count,
+  measure: Measure,
+) {
+  claim over_sequences(preferences, shelf, behind + 1, measure)
+    == odds_of(preferences, shelf, none) * over_sequences(preferences, shelf, behind, measure)
+      + odds_of(preferences, shelf, 0) * over_sequences(
+        preferences,
+        one_fewer(shelf, 0),
+        behind,
+        measure,
+      )
+      + odds_of(preferences, shelf, 1) * over_sequences(
+        preferences,
+        one_fewer(shelf, 1),
+        behind,
+        measure,
+      )
+      + odds_of(preferences, shelf, 2) * over_sequences(
+        preferences,
+        one_fewer(shelf, 2),
+        behind,
+        measure,
+      )
+      + odds_of(preferences, shelf, 3) * over_sequences(
+        preferences,
+        one_fewer(shelf, 3),
+        behind,
+        measure,
+      )
+
+  by_outcome(preferences, preferences, shelf, behind, measure)
 }
