@@ -55,7 +55,7 @@ fn bounds_of(bakery: Bakery, mix: Mix, at_counter: F64) -> Bounds {
 
   // Each customer counts once more, since averaging over the crowds may add a rounding for each.
   // The 32 covers the arithmetic in this file, and the extra cent covers any underflow.
-  roundings = (takings.roundings_per_customer + 1) * bakery.largest_crowd() + 32
+  roundings = 17 * bakery.largest_crowd() + 32
   margin = (income + cost + 1.0) * F64(roundings) * F64.epsilon()
   Bounds { low: income - cost - margin, high: income - cost + margin }
 }

@@ -19,6 +19,6 @@ test "every mix's takings are the model's, to within rounding" (sketch: Sketch) 
 
     cents = F64(numerator) / F64(expected.mornings)
     error = table.cents_at(table.position(mixes.opening_shelf(shop, mix))) - cents
-    expect error.abs() <= cents * F64(roundings_per_customer * customers) * F64.epsilon()
+    expect error.abs() <= cents * F64(16 * customers) * F64.epsilon()
   }
 }
