@@ -25,13 +25,15 @@ pub fn scale_for(most_cents: i128) -> Scale {
 }
 
 pub fn of(cents: F64, scale: Scale) -> i128 {
-  claim result == blocks_in(cents, scale) * block
+  claim result == in_grains(cents, scale)
 
   blocks = (cents * (F64(scale) / 1024.0)).to_int() else panic("the scale fits every estimate")
   i128(blocks) * block
 }
 
-pub spec fn blocks_in(cents: F64, scale: Scale) -> Int {
+pub spec fn in_grains(cents: F64, scale: Scale) -> Int { blocks_in(cents, scale) * block }
+
+spec fn blocks_in(cents: F64, scale: Scale) -> Int {
   (cents * (F64(scale) / 1024.0)).to_int() else 0
 }
 
@@ -47,7 +49,7 @@ pub spec fn Target.fits(self, scale: Scale) -> Bool {
 // If the target can be measured at all, the estimate is as close to it as it allows.
 pub spec fn is_near(estimate: F64, scale: Scale, target: Target) -> Bool {
   opaque
-  error = blocks_in(estimate, scale) * block * target.weight - target.cents * scale
+  error = in_grains(estimate, scale) * target.weight - target.cents * scale
   target.cents >= 0
     and target.slips >= 0
     and target.weight > 0
@@ -56,7 +58,7 @@ pub spec fn is_near(estimate: F64, scale: Scale, target: Target) -> Bool {
     }
 }
 
-pub spec fn is_measurable(cents: F64, scale: Scale) -> Bool {
+spec fn is_measurable(cents: F64, scale: Scale) -> Bool {
   0.0 <= cents <= 1e22 and cents * (F64(scale) / 1024.0) <= 4e18
 }
 

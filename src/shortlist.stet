@@ -2,60 +2,142 @@
 //
 // Floats only ever rule a mix out, and only if it loses by more than their rounding could explain.
 // They never choose the winner, and no figure from here is printed.
-import ./bakery { Bakery }
-import ./mixes { Mix }
-import ./takings { Takings }
+import ./bakery { Bakery, Count }
+import ./counter { Shelf }
+import ./forecast { all_mornings }
+import ./grains { Target, chance_of, is_near }
+import ./mixes { Mix, is_allowed, on_sale }
+import ./ranking { profit_of }
+import ./sequences
+import ./takings { Takings, scale_of }
+import ./worth { all_sequences, odds_up_to }
 
-// The exact expected profit, in cents, lies between these.
-data Bounds { low: F64, high: F64 }
+part proofs/shortlist
+
+// Averaging over the crowds may slip twice more for each customer.
+const slips_per_customer = takings.slips_per_customer + 2
+
+// The exact expected profit, in grains, lies between these.
+data Bounds { low: i128, high: i128 }
+
+spec fn Bounds.hold(self, bakery: Bakery, mix: Mix) -> Bool {
+  @low * all_mornings(bakery)
+    <= profit_of(bakery, mix) * scale_of(bakery)
+    <= @high * all_mornings(bakery)
+}
 
 // Returns the candidates that may have the highest expected profit, in the same order.
 pub fn contenders(bakery: Bakery, candidates: [Mix]) -> List<Mix> {
   require candidates.size > 0
+  proved require every mix in candidates { is_allowed(bakery, mix) }
   claim every mix in result { candidates.has(mix) }
 
+  // A mix is only dropped if one that's kept earns more.
+  claim every mix in candidates {
+    result.has(mix) or any rival in result { profit_of(bakery, rival) > profit_of(bakery, mix) }
+  }
+
   bounds = profit_bounds(bakery, candidates)
-  assured = bounds.map(each => each.low).max_by(low => low) else panic("there's a candidate")
+  leader = bounds.find_max_by(each => each.low) else panic("there's a candidate")
   var kept = List<Mix>()
   for at, mix in candidates {
-    if bounds[at].high >= assured { kept.push(mix) }
+    invariant every each in kept { candidates.has(each) }
+    invariant every done in 0..at {
+      kept.has(candidates[done]) or bounds[done].high < bounds[leader].low
+    }
+
+    if bounds[at].high >= bounds[leader].low { kept.push(mix) }
+  }
+
+  proof bounds_decide(
+    bakery,
+    candidates[leader],
+    bounds[leader],
+    candidates[leader],
+    bounds[leader],
+  )
+  prove kept.has(candidates[leader])
+  prove every at, mix in candidates {
+    kept.has(mix) or profit_of(bakery, candidates[leader]) > profit_of(bakery, mix)
+  } by {
+    bounds_decide(bakery, mix, bounds[at], candidates[leader], bounds[leader])
   }
 
   kept
 }
 
 fn profit_bounds(bakery: Bakery, candidates: [Mix]) -> List<Bounds> {
+  proved require every mix in candidates { is_allowed(bakery, mix) }
+  claim result.size == candidates.size, every at, mix in candidates { result[at].hold(bakery, mix) }
+
   at_counter = counter_takings(bakery, candidates)
   List.filled_by(candidates.size, at => bounds_of(bakery, candidates[at], at_counter[at]))
 }
 
 // Estimates each candidate's takings at the counter, in cents, averaged over the crowds.
 fn counter_takings(bakery: Bakery, candidates: [Mix]) -> List<F64> {
+  claim result.size == candidates.size
+  claim every at, mix in candidates {
+    is_average(bakery, result[at], on_sale(bakery, mix), bakery.largest_crowd())
+  }
+
   var table = Takings(bakery, candidates)
   positions = candidates.map(mix => table.position(mixes.opening_shelf(bakery, mix)))
   var cents = List.filled(candidates.size, 0.0)
-  for customers in 1..=bakery.largest_crowd() {
+  spec shelves = table.shelves
+  spec openings = candidates.map(mix => on_sale(bakery, mix))
+  prove every at, opening in openings {
+    positions[at] < shelves.size and takings.is_as_good(bakery, shelves[positions[at]], opening)
+  }
+
+  proof starts_at_zero(bakery)
+  for served in 0..bakery.largest_crowd() {
+    invariant table.bakery == bakery, table.customers == served, table.shelves == shelves
+    invariant cents.size == candidates.size
+    invariant every at, opening in openings { is_average(bakery, cents[at], opening, served) }
+
     table.add_customer()
-    odds = bakery.odds_of_crowd(customers)
+    odds = bakery.odds_of_crowd(served + 1)
+    proof skips_crowd(bakery, served)
     if odds == 0 { continue }
 
     chance = F64(odds) / F64(bakery.total_crowd_odds())
-    for at, position in positions { cents[at] += chance * table.cents_at(position) }
+    for at, position in positions {
+      invariant cents.size == candidates.size
+      invariant every other, opening in openings {
+        is_average(bakery, cents[other], opening, served + Int(other < at))
+      }
+
+      estimate = table.cents_at(position)
+      proof adds_crowd(bakery, served, openings[at], cents[at], shelves[position], estimate)
+      cents[at] += chance * estimate
+    }
   }
 
   cents
 }
 
 fn bounds_of(bakery: Bakery, mix: Mix, at_counter: F64) -> Bounds {
-  var income = at_counter, cost = 0.0
+  proved require is_allowed(bakery, mix),
+    is_average(bakery, at_counter, on_sale(bakery, mix), bakery.largest_crowd())
+  claim result.hold(bakery, mix)
+
+  scale = scale_of(bakery)
+  profit = grains.of(at_counter, scale) + before_opening(bakery, mix) * scale
+  margin = slips_per_customer * bakery.largest_crowd() * grains.slip
+  proof average_is_close(bakery, at_counter, on_sale(bakery, mix))
+  proof worth.profit_is_takings(bakery, mix)
+  Bounds { low: profit - margin, high: profit + margin }
+}
+
+fn before_opening(bakery: Bakery, mix: Mix) -> i128 {
+  claim result == worth.before_opening(bakery, mix)
+
+  var cents: i128 = 0
   for id, product in bakery.products {
-    income += F64(product.standing_order) * F64(product.price.units)
-    cost += F64(mix[id]) * F64(product.tray_cost.units)
+    cents += i128(product.standing_order) * product.price.units
+      - i128(mix[id]) * product.tray_cost.units
   }
 
-  // Each customer counts once more, since averaging over the crowds may add a rounding for each.
-  // The 32 covers the arithmetic in this file, and the extra cent covers any underflow.
-  roundings = 17 * bakery.largest_crowd() + 32
-  margin = (income + cost + 1.0) * F64(roundings) * F64.epsilon()
-  Bounds { low: income - cost - margin, high: income - cost + margin }
+  cents
 }

@@ -1,3 +1,4 @@
+import big { Integer }
 import ./bakery { Crowd, Money, Preference, Product }
 import ./forecast
 import ./samples { Sketch, corner_bakery }
@@ -6,8 +7,9 @@ fn expect_bounds_hold(shop: Bakery) {
   candidates = mixes.candidates(shop, samples.no_limits)
   for at, bounds in profit_bounds(shop, candidates) {
     exact = forecast.of_mix(shop, candidates[at])
-    cents = exact.profit_cents.divide_to_float(exact.denominator) else panic("it's finite")
-    expect bounds.low <= cents <= bounds.high
+    profit = exact.profit_cents.mul_int(scale_of(shop))
+    expect Integer.from_i128(bounds.low).mul(exact.denominator).compare(profit) <= 0
+    expect Integer.from_i128(bounds.high).mul(exact.denominator).compare(profit) >= 0
   }
 }
 
@@ -28,4 +30,12 @@ test "the bounds hold for a long morning, with huge prices and lopsided odds" {
 test "a clear winner is the only contender" {
   shop = corner_bakery()
   expect contenders(shop, mixes.candidates(shop, samples.no_limits)) == [[1, 1, 0, 0]]
+}
+
+// Wide bounds would be just as true, and would leave every mix to be forecast.
+test "a long morning's bounds are within a thousandth of a cent" {
+  shop = Bakery { ..corner_bakery(), crowds: [Crowd { customers: 300, odds: 1 }] }
+  for bounds in profit_bounds(shop, mixes.candidates(shop, samples.no_limits)) {
+    expect (bounds.high - bounds.low) * 1000 < scale_of(shop)
+  }
 }

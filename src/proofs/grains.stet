@@ -119,6 +119,10 @@ pub spec fn Target.plus(self, odds: Int, other: Target) -> Target {
   }
 }
 
+pub spec fn Target.is_within(self, wider: Target) -> Bool {
+  @cents == wider.cents and @weight == wider.weight and @slips <= wider.slips
+}
+
 // Every estimate is built by this one step.
 pub proof fn adds_share(
   total: F64,
