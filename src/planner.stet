@@ -7,6 +7,8 @@ import ./ranking { is_no_worse, profit_of }
 import ./shortlist
 import ./tray_limits
 
+part proofs/planner
+
 pub fn recommend(bakery: Bakery) -> Forecast {
   // The mix fits the oven and covers the standing orders, and there's one whenever that's possible.
   claim if succeeds { mixes.is_allowed(bakery, result.mix) }
@@ -14,13 +16,33 @@ pub fn recommend(bakery: Bakery) -> Forecast {
     forecast.is_exact(bakery, result) and forecast.adds_up(bakery, result)
   }
 
+  // No other mix that the baker could bake earns more, or wins a tie with it.
+  claim if succeeds {
+    every rival: Mix {
+      if mixes.is_allowed(bakery, rival) {
+        profit_of(bakery, rival) <= result.profit_cents.value()
+          and is_no_worse(bakery, result.mix, rival)
+      }
+    }
+  }
+
   claim if fails {
     every mix: Mix { not mixes.is_allowed(bakery, mix) }
   }
 
-  candidates = mixes.candidates(bakery, tray_limits.most_worth_baking(bakery))
+  limits = tray_limits.most_worth_baking(bakery)
+  candidates = mixes.candidates(bakery, limits)
   contenders = shortlist.contenders(bakery, candidates)
-  best_of(bakery, parallel.map(contenders, mix => forecast.of_mix(bakery, mix)))
+  best = best_of(bakery, parallel.map(contenders, mix => forecast.of_mix(bakery, mix)))
+  prove every mix in contenders { is_no_worse(bakery, best.mix, mix) }
+  prove every mix in candidates { is_no_worse(bakery, best.mix, mix) }
+  prove every rival: Mix {
+    if mixes.is_allowed(bakery, rival) { is_no_worse(bakery, best.mix, rival) }
+  } by {
+    wins_past_limits(bakery, limits, best.mix, rival)
+  }
+
+  best
 }
 
 fn best_of(bakery: Bakery, forecasts: [Forecast]) -> Forecast {
