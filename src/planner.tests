@@ -1,4 +1,4 @@
-import ./bakery { Crowd, Preference, Product }
+import ./bakery { Crowd, Money, PositiveCount, Preference, Product }
 import ./model
 import ./samples { Sketch, corner_bakery }
 
@@ -89,4 +89,33 @@ test "the shortcuts lose nothing against forecasting every mix" (sketch: Sketch)
 
   forecasts = mixes.candidates(shop, samples.no_limits).map(mix => forecast.of_mix(shop, mix))
   expect recommend(shop) == best_of(shop, forecasts)
+}
+
+// The proofs say nothing of a run that panics, as it would if an amount didn't fit its scale.
+test "the best mix is found however large or lopsided the numbers are" (
+  sketch: Sketch,
+  prices: [Money; 4],
+  costs: [Money; 4],
+  odds: [PositiveCount; 6],
+) {
+  var shop = sketch.build()
+  for id, edit product in shop.products {
+    (product.price, product.tray_cost) = (prices[id], costs[id])
+  }
+
+  for at, edit crowd in shop.crowds { crowd.odds = odds[at] }
+  for at, edit preference in shop.preferences { preference.odds = odds[3 + at] }
+
+  forecasts = mixes.candidates(shop, samples.no_limits).map(mix => forecast.of_mix(shop, mix))
+  expect recommend(shop) == best_of(shop, forecasts)
+}
+
+test "the largest standing orders and costs fit the finest scale" {
+  var products = plain_products() + [plain_products()[0]]
+  for edit product in products {
+    (product.standing_order, product.tray_cost, product.price) = (250_000_000, 1_000_000_000, 0.01)
+  }
+
+  shop = Bakery { ..corner_bakery(), oven_space: 1_000_000_000, products }
+  expect recommend(shop).mix == [250_000_000; 4]
 }
