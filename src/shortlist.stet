@@ -41,11 +41,6 @@ pub fn contenders(bakery: Bakery, candidates: [Mix]) -> List<Mix> {
   leader = bounds.find_max_by(each => each.low) else panic("there's a candidate")
   var kept = List<Mix>()
   for at, mix in candidates {
-    invariant every each in kept { candidates.has(each) }
-    invariant every done in 0..at {
-      kept.has(candidates[done]) or bounds[done].high < bounds[leader].low
-    }
-
     if bounds[at].high >= bounds[leader].low { kept.push(mix) }
   }
 
@@ -56,7 +51,6 @@ pub fn contenders(bakery: Bakery, candidates: [Mix]) -> List<Mix> {
     candidates[leader],
     bounds[leader],
   )
-  prove kept.has(candidates[leader])
   prove every at, mix in candidates {
     kept.has(mix) or profit_of(bakery, candidates[leader]) > profit_of(bakery, mix)
   } by {

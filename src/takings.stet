@@ -226,6 +226,8 @@ pub fn Takings.add_customer(edit self) {
 
   for at, row in reverse @rows {
     invariant @cents.size == @shelves.size
+
+    // The rows that are yet to be updated are a customer behind the rest.
     invariant all_estimated(
       @bakery,
       @cents,

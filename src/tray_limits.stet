@@ -4,7 +4,6 @@
 // One more item on the shelf changes nothing until the product would have sold out, and then adds
 // at most its own price to the takings. So a tray earns the most when its product is the only one
 // on sale, and earns no more than the tray before it. One that doesn't pay even then never does.
-import big
 import ./bakery { Bakery, Count, Crowd, Preference, ProductId, max_products }
 import ./counter { Shelf }
 import ./forecast { all_mornings, expected }

@@ -58,15 +58,6 @@ pub proof fn stays_near(estimate: F64, scale: Scale, target: Target, factor: Int
   require wider.cents == target.cents * factor, wider.weight == target.weight * factor
   require wider.slips >= target.slips * factor
   claim is_near(estimate, scale, wider)
-
-  if wider.fits(scale) {
-    prove (target.cents * scale + target.slips * slip) * factor
-      <= (most_grains + most_grains / 2) * target.weight * factor
-    prove target.fits(scale)
-    error = blocks_in(estimate, scale) * block * target.weight - target.cents * scale
-    prove -target.slips * slip <= error <= target.slips * slip
-    prove -target.slips * slip * factor <= error * factor <= target.slips * slip * factor
-  }
 }
 
 proof fn sum_is_near(a: F64, b: F64, scale: Scale, of_a: Target, of_b: Target) {
@@ -80,9 +71,6 @@ proof fn sum_is_near(a: F64, b: F64, scale: Scale, of_a: Target, of_b: Target) {
   weight = of_a.weight
   sum = Target { cents: of_a.cents + of_b.cents, slips: of_a.slips + of_b.slips + weight, weight }
   if sum.fits(scale) {
-    prove of_a.fits(scale) and of_b.fits(scale)
-    prove (blocks_in(a, scale) + blocks_in(b, scale)) * block * weight
-      <= (most_grains + most_grains / 2) * weight
     sum_slips(a, b, scale)
     slipped = blocks_in(a + b, scale) - blocks_in(a, scale) - blocks_in(b, scale)
     prove -slip_blocks * weight <= slipped * weight <= slip_blocks * weight
@@ -100,13 +88,7 @@ proof fn share_is_near(odds: Int, all_odds: Int, estimate: F64, scale: Scale, ta
 
   blocks = blocks_in(estimate, scale)
   error = blocks * block * target.weight - target.cents * scale
-  prove -target.slips * slip <= error <= target.slips * slip
-  prove blocks * block * target.weight <= (most_grains + most_grains / 2) * target.weight
   share_slips(odds, all_odds, estimate, scale)
-  slipped = blocks_in(chance_of(odds, all_odds) * estimate, scale) * all_odds - odds * blocks
-  prove -slip_blocks * all_odds * target.weight
-    <= slipped * target.weight
-    <= slip_blocks * all_odds * target.weight
   prove -target.slips * slip * odds <= error * odds <= target.slips * slip * odds
 }
 

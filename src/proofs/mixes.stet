@@ -53,21 +53,13 @@ proof fn one_more_product(
     }
   } by {
     fewer = with_count(mix, id, base[id])
-    prove base[id] <= mix[id]
-    prove mix[id] == base[id] or mix[id] <= limits[id]
     space_changes(bakery, mix, id, base[id])
-    prove is_allowed(bakery, fewer)
-    prove is_within(bakery, limits, fewer)
-    prove shorter.has(fewer)
     prove lists_more(bakery, fewer, id, limits[id], longer)
-    prove with_count(fewer, id, mix[id]) == mix
   }
 }
 
 pub proof fn space_changes(bakery: Bakery, mix: Mix, id: ProductId, count: Count) {
   require id < bakery.products.size
   claim space_needed(bakery, with_count(mix, id, count))
-      == space_needed(bakery, mix) + (count - mix[id]) * bakery.products[id].tray_space by {
-    cases id
-  }
+    == space_needed(bakery, mix) + (count - mix[id]) * bakery.products[id].tray_space
 }

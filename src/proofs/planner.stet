@@ -17,7 +17,6 @@ proof fn wins_past_limits(bakery: Bakery, limits: Mix, best: Mix, rival: Mix) {
   if range_list(0, bakery.products.size).first_where(id => rival[id] > limits[id]) is some(id) {
     fewer = mixes.with_count(rival, id, rival[id] - 1)
     mixes.space_changes(bakery, rival, id, rival[id] - 1)
-    prove tray_limits.is_enough(bakery, id, limits[id])
     wins_past_limits(bakery, limits, best, fewer)
   }
 }

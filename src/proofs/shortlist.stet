@@ -108,13 +108,6 @@ proof fn adds_crowd(
   )
   grains.adds_share(cents, so_far, odds, crowd_odds(bakery), estimate, share, scale)
   next_average(bakery, served, opening)
-  grains.stays_near(
-    cents + chance_of(odds, crowd_odds(bakery)) * estimate,
-    scale,
-    so_far.plus(odds, share),
-    1,
-    average_target(bakery, opening, served + 1),
-  )
 }
 
 proof fn average_is_close(bakery: Bakery, cents: F64, shelf: Shelf) {
@@ -128,16 +121,11 @@ proof fn average_is_close(bakery: Bakery, cents: F64, shelf: Shelf) {
   scale = scale_of(bakery)
   target = average_target(bakery, shelf, longest)
   prove odds_up_to(bakery.crowds, longest) == crowd_odds(bakery)
-  prove target.weight == all_mornings(bakery)
-    and target.slips == slips_per_customer * longest * target.weight
   worth.crowd_takings_are_limited(bakery, shelf, longest)
   most = longest * bakery.highest_price_cents()
-  prove target.cents <= most * target.weight
-  prove most * scale <= (longest + 1) * bakery.highest_price_cents() * scale
   prove most * scale * target.weight <= grains.most_grains * target.weight
   prove target.cents * scale <= most * target.weight * scale
   prove longest * target.weight <= 1_000_000_000 * target.weight
-  prove target.fits(scale)
 }
 
 proof fn bounds_decide(bakery: Bakery, a: Mix, of_a: Bounds, b: Mix, of_b: Bounds) {
@@ -145,9 +133,4 @@ proof fn bounds_decide(bakery: Bakery, a: Mix, of_a: Bounds, b: Mix, of_b: Bound
   claim if of_a.high < of_b.low { profit_of(bakery, a) < profit_of(bakery, b) }
 
   prove all_mornings(bakery) > 0
-
-  if of_a.high < of_b.low {
-    prove of_a.high * all_mornings(bakery) < of_b.low * all_mornings(bakery)
-    prove profit_of(bakery, a) * scale_of(bakery) < profit_of(bakery, b) * scale_of(bakery)
-  }
 }

@@ -61,10 +61,6 @@ proof fn adds_row(rows: [Row], spans: Map<Shelf, Span>, shelves: [Shelf], row: R
   claim is_laid_out(rows + [row], shelves + row_shelves(row.first, row.size))
   claim all_found(spans, shelves + row_shelves(row.first, row.size))
   claim has_row(shelves + row_shelves(row.first, row.size), row.start, row.size, row.first)
-
-  longer = shelves + row_shelves(row.first, row.size)
-  prove every earlier in rows { is_linked(longer, earlier) }
-  prove is_linked(longer, row)
 }
 
 // ## What one customer does
@@ -133,9 +129,7 @@ proof fn payment_is_near(bakery: Bakery, shelf: Shelf, products: Int) {
     last = products - 1
     price = bakery.price_cents(last)
     payment_is_near(bakery, shelf, last)
-    worth.odds_add_up(bakery.preferences, shelf)
     grains.whole_is_near(price, scale)
-    prove price * scale <= (bakery.largest_crowd() + 1) * bakery.highest_price_cents() * scale
     grains.adds_share(
       pays_for(bakery, shelf, last),
       payment_target(bakery, shelf, last),
@@ -155,10 +149,6 @@ proof fn visits_alike(bakery: Bakery, a: Shelf, b: Shelf, visit: Visit) {
   claim is_visit(bakery, b, visit)
 
   worth.same_odds(bakery.preferences, a, b)
-  prove identical(pays_for(bakery, a, max_products), pays_for(bakery, b, max_products)) by {
-    unfold pays_for(bakery, a, max_products) 5
-    unfold pays_for(bakery, b, max_products) 5
-  }
 }
 
 // ## How the estimates follow
@@ -199,7 +189,6 @@ proof fn zeros_stay(bakery: Bakery, customers: Count) {
     }
   } by {
     nothing_sells(bakery, customers)
-    nothing_sells(bakery, customers + 1)
     grains.stays_near(
       cents,
       scale_of(bakery),
@@ -245,7 +234,6 @@ proof fn adds_outcome(
     of_total.plus(odds_of(bakery.preferences, shelf, taken), target_of(bakery, rest, customers)),
   )
 
-  worth.odds_add_up(bakery.preferences, shelf)
   target_fits(bakery, rest, customers)
   grains.adds_share(
     total,
@@ -309,7 +297,6 @@ proof fn first_is_near(bakery: Bakery, shelf: Shelf, behind: Count, visit: Visit
   require is_visit(bakery, shelf, visit)
   claim is_near(visit.cents, scale_of(bakery), first_target(bakery, shelf, behind))
 
-  worth.odds_add_up(bakery.preferences, shelf)
   payment_is_near(bakery, shelf, max_products)
   payment = payment_target(bakery, shelf, max_products)
   prove payment.cents == worth.first_pays(bakery, shelf)
@@ -318,7 +305,6 @@ proof fn first_is_near(bakery: Bakery, shelf: Shelf, behind: Count, visit: Visit
   }
 
   factor = all_sequences(bakery, behind)
-  prove payment.slips * factor <= 9 * payment.weight * factor
   grains.stays_near(
     visit.cents,
     scale_of(bakery),
@@ -381,9 +367,7 @@ proof fn target_is_takings(bakery: Bakery, customers: Count, sources: Sources) {
   }
 
   claim sources.target(bakery, customers, max_products)
-      == target_of(bakery, sources.shelf, customers + 1) by {
-    unfold sources.target(bakery, customers, max_products) 5
-  }
+    == target_of(bakery, sources.shelf, customers + 1)
 
   worth.odds_add_up(bakery.preferences, sources.shelf)
   prove every id in 0..max_products {
@@ -407,12 +391,6 @@ proof fn worth_is_estimate(bakery: Bakery, customers: Count, sources: Sources, v
 
   sum_is_near(bakery, customers, sources, visit, max_products)
   target_is_takings(bakery, customers, sources)
-  prove identical(
-    sources.sum(visit, max_products),
-    visit.worth(sources.unchanged, sources.after_sale),
-  ) by {
-    unfold sources.sum(visit, max_products) 5
-  }
 }
 
 // What `update_row` makes of one of a row's cells.
@@ -467,7 +445,6 @@ proof fn cell_is_estimated(
   shelf = shelves[row.start + at]
   in_stock = row.in_stock + Int(at > 0)
   prove shelf == stocked(row.first, at)
-  prove worth.look_alike(one_of_each(in_stock), shelf)
   visits_alike(bakery, one_of_each(in_stock), shelf, visits[in_stock])
 
   nothing_sells(bakery, customers)
@@ -512,6 +489,5 @@ proof fn row_is_estimated(
     is_estimate(bakery, after[at], shelves[at], customers + 1)
   } by {
     cell_is_estimated(bakery, customers, shelves, visits, row, before, at - row.start)
-    prove identical(after[at], after[row.start..][at - row.start])
   }
 }

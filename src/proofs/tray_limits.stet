@@ -16,6 +16,8 @@ spec fn is_ahead(id: ProductId, lone: Pair, mixed: Pair) -> Bool {
   }
 }
 
+// This is the heart of it. The mixed pair only sells an item of its extra tray once the rest has
+// run out, and by then the lone pair is selling its own.
 proof fn stays_ahead(id: ProductId, lone: Pair, mixed: Pair, preference: Preference) {
   require is_ahead(id, lone, mixed)
   claim is_ahead(id, lone.after(preference), mixed.after(preference))
@@ -62,10 +64,10 @@ proof fn leaders_waste(
 
   if leaders.last() is some(leader) {
     leaders_waste(leaders[..leaders.size - 1], preferences, behind, id, lone, mixed, product)
+
+    // Whoever comes first, the same holds for those behind them.
     stays_ahead(id, lone, mixed, leader)
     sequences_waste(preferences, behind, id, lone.after(leader), mixed.after(leader), product)
-    prove leader.odds * lone.after(leader).waste(preferences, behind, product)
-      <= leader.odds * mixed.after(leader).waste(preferences, behind, product)
   }
 }
 
@@ -87,9 +89,6 @@ proof fn crowds_waste(
   if crowds.last() is some(crowd) {
     crowds_waste(crowds[..crowds.size - 1], preferences, longest, id, lone, mixed, product)
     sequences_waste(preferences, crowd.customers, id, lone, mixed, product)
-    weight = crowd.odds * big.power(sequences.all_odds(preferences), longest - crowd.customers)
-    prove weight * lone.waste(preferences, crowd.customers, product)
-      <= weight * mixed.waste(preferences, crowd.customers, product)
   }
 }
 
@@ -137,9 +136,7 @@ proof fn gains_less(
     b = Pair { fewer: on_sale(bakery, fewer), more: on_sale(bakery, mix) }
     prove (lone[id] - 1) * bakery.products[id].tray_size
       <= (mix[id] - 1) * bakery.products[id].tray_size
-    prove is_ahead(id, a, b) by { cases id }
     prove alone.largest_crowd() == bakery.largest_crowd()
-    prove all_mornings(alone) == all_mornings(bakery)
     crowds_waste(bakery.crowds, bakery.preferences, bakery.largest_crowd(), id, a, b, product)
 
     size = bakery.products[product].tray_size

@@ -64,8 +64,6 @@ pub proof fn takings_are_limited(bakery: Bakery, shelf: Shelf, customers: Count)
 
     prove 0 <= first_pays(bakery, shelf) <= highest * all_odds(bakery.preferences)
     prove 0 <= first_pays(bakery, shelf) * whole <= highest * all_odds(bakery.preferences) * whole
-    prove takings(bakery, shelf, customers)
-      <= (highest * whole + most) * all_odds(bakery.preferences)
   }
 }
 
@@ -135,10 +133,8 @@ proof fn takings_are_the_rest(bakery: Bakery, shelf: Shelf, customers: Count) {
     } by {
       takings_are_the_rest(bakery, one_fewer(shelf, id), behind)
       prove shelf[id] == 0
-          or full_price(bakery, one_fewer(shelf, id))
-            == full_price(bakery, shelf) - bakery.price_cents(id) by {
-        cases id
-      }
+        or full_price(bakery, one_fewer(shelf, id))
+          == full_price(bakery, shelf) - bakery.price_cents(id)
     }
   }
 }
@@ -179,14 +175,10 @@ pub proof fn crowd_takings_are_limited(bakery: Bakery, shelf: Shelf, longest: Co
     crowd_takings_are_limited(bakery, shelf, longest - 1)
     crowd_odds_grow(bakery.crowds, longest)
     takings_are_limited(bakery, shelf, longest)
-    most = longest * bakery.highest_price_cents() * all_sequences(bakery, longest)
     earlier = odds_up_to(bakery.crowds, longest - 1)
-    odds = forecast.odds_of_size(bakery.crowds, longest)
     prove 0
       <= crowd_takings(bakery, shelf, longest - 1) * all_odds(bakery.preferences)
       <= (longest - 1) * bakery.highest_price_cents() * earlier * all_sequences(bakery, longest)
-    prove bakery.highest_price_cents() * earlier * all_sequences(bakery, longest) >= 0
-    prove 0 <= odds * takings(bakery, shelf, longest) <= odds * most
   }
 }
 
@@ -200,9 +192,6 @@ proof fn profit_from_the_rest(bakery: Bakery, mix: Mix, id: ProductId) {
 
   if bakery.products.get(id) is some(product) {
     forecast.sold_is_the_rest(bakery, on_sale(bakery, mix), id, mix[id] * product.tray_size)
-    prove on_sale(bakery, mix)[id] == mix[id] * product.tray_size - product.standing_order by {
-      cases id
-    }
   }
 }
 
