@@ -47,15 +47,25 @@ took 2 s, 13 s and 90 s, and the last took 600 MB. Mixes that tie, or very nearl
 long again.
 
 ## What's proved and what's tested
-Proved of the recommendation, before it's printed:
+Proved of the recommendation, for any bakery:
 - The mix is whole trays, fits the oven and covers the standing orders. It's refused only if no mix could.
+- No other such mix earns more on average. Of those that earn the same, it takes the least oven space, and then has the fewest trays of the products listed first. The proof covers steps 1 and 2, and the rounding of every float.
 - Standing orders are set aside before the counter opens.
 - A customer takes their favorite if it's there, else their second choice if that's there, and else leaves.
 - Expected sales, leftovers and profit, and each chance of selling out, are exactly what following every sequence of customers on its own would give.
 - For every product, expected sales and leftovers add up exactly to the amount baked.
 
-Only tested:
-- That no other mix earns more. Steps 1 and 2 are compared with trying every mix, on small generated bakeries.
-- Reading the file, and rounding and printing the figures.
+Proved of a product's row, before it's laid out in the table:
+- Its name, trays, items baked and standing order are that product's.
+- Without `--exact`, its sales and leftovers are the exact figures to the nearest hundredth, and as written they add up to what's baked.
 
-Indexes and overflow that the compiler couldn't rule out are checked as the program runs.
+src/sequences.stet and src/ranking.stet define what these claims mean by "every sequence" and "best".
+
+Checked on every run: that each shelf looked up in step 2's table is there, and any index or overflow
+that the compiler couldn't rule out. If a check failed, the program would stop with no report. The
+proofs don't say that it never stops that way, or how long it takes.
+
+Only tested:
+- Reading the file.
+- The rest of the report: its layout and headings, the first line, the profit line, the "Sells out" column, and the fractions of `--exact`. On small generated bakeries, the whole report is compared with that of a model that plays every sequence for every mix.
+- That real mornings get an answer. test/best_mix.stet runs the built program on 26 of them, with up to 120 customers of up to 10 kinds, and checks the mix and its profit against a separate calculation. slow/busy_is_best.sh, which the gate skips, does the same for a roomy oven.

@@ -44,6 +44,7 @@ pub fn contenders(bakery: Bakery, candidates: [Mix]) -> List<Mix> {
     if bounds[at].high >= bounds[leader].low { kept.push(mix) }
   }
 
+  // The leader can't earn less than itself, so it's kept, and it beats each mix that isn't.
   proof bounds_decide(
     bakery,
     candidates[leader],
