@@ -1,6 +1,6 @@
-// Checks that the built program finds the best mix on mornings of a real size: the ones that the
-// other scripts pin, and generated ones. Given a file, it checks just that one. It uses none of the
-// program's code.
+// Checks that the built program finds the best mix in good time on mornings of a real size: two
+// that the other scripts pin, and generated ones. Given a file, it checks just that one. It uses
+// none of the program's code.
 import error
 import exec
 import io
@@ -11,6 +11,10 @@ import ./reference { Bakery, Crowd, Preference, Product, Trays }
 const padaria: [u8] = embed "../examples/padaria.json"
 const busy: [u8] = embed "busy.json"
 const generated_count = 24
+const sold_out_count = 8
+
+// None of these mornings should take more than a few seconds.
+const time_limit = 1m
 
 // The reference works in floats, which are good to far less than this.
 const float_error = 1e-6
@@ -30,6 +34,11 @@ fn main() {
   for seed in 0..generated_count {
     var rng = random.new(seed)
     check("seed {seed}", generated(edit rng))
+  }
+
+  for seed in 0..sold_out_count {
+    var rng = random.new(seed)
+    check("sold out, seed {seed}", sold_out(edit rng))
   }
 }
 
@@ -58,7 +67,7 @@ fn wrong(name: Str, bakery: Bakery, reason: Str) -> error.Error {
 fn recommendation(bakery: Bakery) -> (Trays, F64) {
   program: Path = "{Env.get("PROGRAM") else panic("stet sets PROGRAM")}"
   io.save("bakery.json", json.encode(bakery))
-  lines = exec.output("{program} bakery.json", timeout: 5m).lines()
+  lines = exec.output("{program} bakery.json", timeout: time_limit).lines()
 
   var trays = [0; 4]
   for id, product in bakery.products {
@@ -109,4 +118,22 @@ fn generated(edit rng: Rng) -> Bakery {
   }
 
   Bakery { oven_space, products, crowds, preferences }
+}
+
+// The crowd is several times what the oven can feed, and every item earns the same over its cost.
+// So very many mixes earn almost exactly the same.
+fn sold_out(edit rng: Rng) -> Bakery {
+  var bakery = generated(edit rng)
+  tray_size = rng.between(1, 3)
+  margin_cents = rng.between(10, 50)
+  bakery.oven_space = rng.between(45, 60) / tray_size
+  for edit product in bakery.products {
+    (product.tray_size, product.tray_space) = (tray_size, 1)
+    product.tray_cost = reference.Money.units(tray_size * (product.price.units - margin_cents))
+    bakery.oven_space += product.standing_order.ceil_div(tray_size)
+  }
+
+  for edit crowd in bakery.crowds { crowd.customers += 200 }
+
+  bakery
 }
