@@ -40,7 +40,8 @@ leftovers are worth nothing. [NOTES.md](NOTES.md) has the smaller rules.
 ## How it works
 1. It lists the mixes that fit, without trays that could never pay (src/tray_limits.stet, src/mixes.stet).
 2. It estimates their profits in floats, and drops those that lose by more than rounding could explain (src/shortlist.stet).
-3. For each that's left, it follows the shelf through every sequence of customers, merging equal shelves, in integers of any size (src/shelves.stet, src/forecast.stet). The best of these is printed.
+3. If more than four are left, it forecasts the four most promising, and drops those that couldn't match the best of these even if each product had the counter to itself (src/ceilings.stet, src/planner.stet).
+4. For each that's left, it follows the shelf through every sequence of customers, merging equal shelves, in integers of any size (src/shelves.stet, src/forecast.stet). The best of these is printed.
 
 Time grows steeply with the crowd. With four products, mornings of up to 120, 200 and 300 customers
 took 2 s, 13 s and 90 s, and the last took 600 MB. Mixes that tie, or very nearly, each take that
@@ -49,7 +50,7 @@ long again.
 ## What's proved and what's tested
 Proved of the recommendation, for any bakery:
 - The mix is whole trays, fits the oven and covers the standing orders. It's refused only if no mix could.
-- No other such mix earns more on average. Of those that earn the same, it takes the least oven space, and then has the fewest trays of the products listed first. The proof covers steps 1 and 2, and the rounding of every float.
+- No other such mix earns more on average. Of those that earn the same, it takes the least oven space, and then has the fewest trays of the products listed first. The proof covers steps 1 to 3, and the rounding of every float.
 - Standing orders are set aside before the counter opens.
 - A customer takes their favorite if it's there, else their second choice if that's there, and else leaves.
 - Expected sales, leftovers and profit, and each chance of selling out, are exactly what following every sequence of customers on its own would give.
@@ -68,4 +69,4 @@ proofs don't say that it never stops that way, or how long it takes.
 Only tested:
 - Reading the file.
 - The rest of the report: its layout and headings, the first line, the profit line, the "Sells out" column, and the fractions of `--exact`. On small generated bakeries, the whole report is compared with that of a model that plays every sequence for every mix.
-- That real mornings get an answer. test/best_mix.stet runs the built program on 26 of them, with up to 120 customers of up to 10 kinds, and checks the mix and its profit against a separate calculation. slow/busy_is_best.sh, which the gate skips, does the same for a roomy oven.
+- That real mornings get an answer within a minute. test/best_mix.stet runs the built program on 26 with up to 120 customers, and on 8 where up to 320 customers empty a small oven's shelves. It checks the mix and its profit against a separate calculation, in floats. slow/busy_is_best.sh, which the gate skips, does the same for a roomy oven.

@@ -1,6 +1,7 @@
 // Chooses the mix with the highest expected profit.
 import parallel
 import ./bakery { Bakery }
+import ./ceilings
 import ./forecast { Forecast }
 import ./mixes { Mix }
 import ./ranking { is_no_worse, profit_of }
@@ -8,6 +9,9 @@ import ./shortlist
 import ./tray_limits
 
 part proofs/planner
+
+// How many mixes are forecast side by side, to find a profit that the others have to reach.
+const first_round = 4
 
 pub fn recommend(bakery: Bakery) -> Forecast {
   // The mix fits the oven and covers the standing orders, and there's one whenever that's possible.
@@ -33,7 +37,7 @@ pub fn recommend(bakery: Bakery) -> Forecast {
   limits = tray_limits.most_worth_baking(bakery)
   candidates = mixes.candidates(bakery, limits)
   contenders = shortlist.contenders(bakery, candidates)
-  best = best_of(bakery, parallel.map(contenders, mix => forecast.of_mix(bakery, mix)))
+  best = best_contender(bakery, contenders)
   prove every mix in contenders { is_no_worse(bakery, best.mix, mix) }
   prove every mix in candidates { is_no_worse(bakery, best.mix, mix) }
   prove every rival: Mix {
@@ -43,6 +47,48 @@ pub fn recommend(bakery: Bakery) -> Forecast {
   }
 
   best
+}
+
+// Forecasts the contenders with the highest ceilings, and then only those that might still win.
+fn best_contender(bakery: Bakery, contenders: [Mix]) -> Forecast {
+  require contenders.size > 0
+  proved require every mix in contenders { mixes.is_allowed(bakery, mix) }
+  claim is_best_among(bakery, result, contenders)
+
+  if contenders.size <= first_round { return best_forecast(bakery, contenders) }
+
+  prospects = ceilings.ranked(bakery, contenders)
+  first = prospects[..first_round].map(each => each.mix)
+  leader = best_forecast(bakery, first)
+  rivals = prospects[first_round..]
+    .filter(each => each.ceiling.compare(leader.profit_cents) >= 0)
+    .map(each => each.mix)
+  prove every each in prospects[..first_round] { first.has(each.mix) }
+  prove every each in prospects[first_round..] {
+    rivals.has(each.mix) or is_no_worse(bakery, leader.mix, each.mix)
+  }
+
+  prove every mix in contenders { rivals.has(mix) or is_no_worse(bakery, leader.mix, mix) }
+  prove contenders.has(leader.mix)
+  prove every mix in rivals { contenders.has(mix) }
+  if rivals.is_empty() { return leader }
+  best_of(bakery, [leader, best_forecast(bakery, rivals)])
+}
+
+fn best_forecast(bakery: Bakery, chosen: [Mix]) -> Forecast {
+  require chosen.size > 0
+  claim is_best_among(bakery, result, chosen)
+
+  best_of(bakery, parallel.map(chosen, mix => forecast.of_mix(bakery, mix)))
+}
+
+// The plan is a true forecast of one of these mixes, and none of the others is better.
+spec fn is_best_among(bakery: Bakery, plan: Forecast, chosen: [Mix]) -> Bool {
+  chosen.has(plan.mix)
+    and forecast.is_exact(bakery, plan)
+    and forecast.adds_up(bakery, plan)
+    and plan.profit_cents.value() == profit_of(bakery, plan.mix)
+    and every mix in chosen { is_no_worse(bakery, plan.mix, mix) }
 }
 
 fn best_of(bakery: Bakery, forecasts: [Forecast]) -> Forecast {

@@ -4,6 +4,7 @@
 // One more item on the shelf changes nothing until the product would have sold out, and then adds
 // at most its own price to the takings. So a tray earns the most when its product is the only one
 // on sale, and earns no more than the tray before it. One that doesn't pay even then never does.
+import big { Integer }
 import ./bakery { Bakery, Count, Crowd, Preference, ProductId, max_products }
 import ./counter { Shelf }
 import ./forecast { all_mornings, expected }
@@ -59,6 +60,32 @@ fn most_trays(bakery: Bakery, id: ProductId) -> Count {
   }
 
   mix[id]
+}
+
+// These trays of one product earn no more than this, whatever is baked beside them.
+pub spec fn is_most_from(bakery: Bakery, id: ProductId, trays: Count, most: Int) -> Bool {
+  every mix: Mix {
+    if mix[id] == trays { profit_from(bakery, mix, id) <= most }
+  }
+}
+
+// Returns what these trays earn if their product is the only one on sale.
+pub fn profit_alone(bakery: Bakery, id: ProductId, trays: Count) -> Integer {
+  proved require id < bakery.products.size,
+    trays * bakery.products[id].tray_size >= bakery.products[id].standing_order
+  claim is_most_from(bakery, id, trays, result.value())
+
+  alone = with_one_order(bakery, id)
+  var lone: Mix = [0; max_products]
+  lone[id] = trays
+  proof only_one_earns(alone, id, lone)
+  prove every mix: Mix {
+    if mix[id] == trays { profit_from(bakery, mix, id) <= profit_from(alone, lone, id) }
+  } by {
+    sells_most_alone(bakery, alone, id, lone, mix)
+  }
+
+  forecast.of_mix(alone, lone).profit_cents
 }
 
 // Without the other standing orders, nothing else has to be baked.

@@ -157,6 +157,13 @@ pub proof fn sold_is_the_rest(bakery: Bakery, opening: Shelf, id: ProductId, bak
   crowds_balance(bakery.crowds, bakery.preferences, opening, bakery.largest_crowd(), id, baked)
 }
 
+pub proof fn none_left_of_none(bakery: Bakery, opening: Shelf, id: ProductId) {
+  require opening[id] == 0
+  claim expected(bakery, opening, :left_over(id)) == 0
+
+  crowds_balance(bakery.crowds, bakery.preferences, opening, bakery.largest_crowd(), id, 0)
+}
+
 proof fn powers_multiply(base: Int, a: Int, b: Int) {
   require a >= 0, b >= 0
   claim power(base, a) * power(base, b) == power(base, a + b)

@@ -182,6 +182,39 @@ proof fn never_pays(bakery: Bakery, alone: Bakery, id: ProductId, fewer: Mix, mo
   }
 }
 
+// Here the extra tray is a product's whole stock.
+proof fn sells_most_alone(bakery: Bakery, alone: Bakery, id: ProductId, lone: Mix, mix: Mix) {
+  require id < bakery.products.size, has_one_order(bakery, id, alone), has_only(id, lone)
+  require lone[id] == mix[id]
+  claim profit_from(bakery, mix, id) <= profit_from(alone, lone, id)
+
+  a = Pair { fewer: [0; max_products], more: on_sale(alone, lone) }
+  b = Pair { fewer: on_sale(bakery, with_count(mix, id, 0)), more: on_sale(bakery, mix) }
+  prove alone.largest_crowd() == bakery.largest_crowd()
+  crowds_waste(bakery.crowds, bakery.preferences, bakery.largest_crowd(), id, a, b, id)
+  forecast.none_left_of_none(alone, a.fewer, id)
+  forecast.none_left_of_none(bakery, b.fewer, id)
+
+  baked = mix[id] * bakery.products[id].tray_size
+  forecast.sold_is_the_rest(alone, a.more, id, baked)
+  forecast.sold_is_the_rest(bakery, b.more, id, baked)
+  prove expected(bakery, b.more, :sold(id, baked)) <= expected(alone, a.more, :sold(id, baked))
+}
+
+// The products that aren't baked earn nothing.
+proof fn only_one_earns(bakery: Bakery, id: ProductId, lone: Mix) {
+  require has_only(id, lone)
+  claim profit_of(bakery, lone) == profit_from(bakery, lone, id)
+
+  ranking.profit_by_product(bakery, lone)
+  prove every other in 0..max_products {
+    if other != id { profit_from(bakery, lone, other) == 0 }
+  } by {
+    forecast.none_left_of_none(bakery, on_sale(bakery, lone), other)
+    forecast.sold_is_the_rest(bakery, on_sale(bakery, lone), other, 0)
+  }
+}
+
 // No allowed mix has more trays of a product than fit beside the standing orders.
 proof fn oven_limits(bakery: Bakery, base: Mix, id: ProductId, room: Int) {
   require id < bakery.products.size
