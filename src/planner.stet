@@ -38,7 +38,6 @@ pub fn recommend(bakery: Bakery) -> Forecast {
   candidates = mixes.candidates(bakery, limits)
   contenders = shortlist.contenders(bakery, candidates)
   best = best_contender(bakery, contenders)
-  prove every mix in contenders { is_no_worse(bakery, best.mix, mix) }
   prove every mix in candidates { is_no_worse(bakery, best.mix, mix) }
   prove every rival: Mix {
     if mixes.is_allowed(bakery, rival) { is_no_worse(bakery, best.mix, rival) }
@@ -63,7 +62,6 @@ fn best_contender(bakery: Bakery, contenders: [Mix]) -> Forecast {
   rivals = prospects[first_round..]
     .filter(each => each.ceiling.compare(leader.profit_cents) >= 0)
     .map(each => each.mix)
-  prove every each in prospects[..first_round] { first.has(each.mix) }
   prove every each in prospects[first_round..] {
     rivals.has(each.mix) or is_no_worse(bakery, leader.mix, each.mix)
   }

@@ -190,7 +190,6 @@ proof fn sells_most_alone(bakery: Bakery, alone: Bakery, id: ProductId, lone: Mi
 
   a = Pair { fewer: [0; max_products], more: on_sale(alone, lone) }
   b = Pair { fewer: on_sale(bakery, with_count(mix, id, 0)), more: on_sale(bakery, mix) }
-  prove alone.largest_crowd() == bakery.largest_crowd()
   crowds_waste(bakery.crowds, bakery.preferences, bakery.largest_crowd(), id, a, b, id)
   forecast.none_left_of_none(alone, a.fewer, id)
   forecast.none_left_of_none(bakery, b.fewer, id)
