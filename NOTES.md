@@ -5,6 +5,8 @@
 - **Do preferences change with the crowd?** Here they don't. Each customer's preference is drawn by the same odds, whatever the crowd and whoever came before.
 - **Is a leftover worth anything?** Here it's worth nothing.
 - **What does a standing order pay?** Here it pays the counter's price, and is always collected.
+- **How large a crowd must it handle?** The spec gives no size. Here any is accepted, and the figures stay exact, so with four products 400 customers take minutes and gigabytes, with no warning. The alternatives are a limit on the crowd, or figures that aren't exact.
+- **Is the tiniest gain worth another tray?** Here it is, by rule 4. So if trays cost 0 and the oven is roomy, it bakes trays that will almost never sell, and may take many minutes to choose them. The alternatives are to refuse a cost of 0, or to count profits within a cent as a tie.
 
 ## Rules that must always hold
 1. My standing orders are always baked, and never sold to someone at the counter.

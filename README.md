@@ -43,9 +43,13 @@ leftovers are worth nothing. [NOTES.md](NOTES.md) has the smaller rules.
 3. If more than four are left, it forecasts the four most promising, and drops those that couldn't match the best of these even if each product had the counter to itself (src/ceilings.stet, src/planner.stet).
 4. For each that's left, it follows the shelf through every sequence of customers, merging equal shelves, in integers of any size (src/shelves.stet, src/forecast.stet). The best of these is printed.
 
-Time grows steeply with the crowd. With four products, mornings of up to 120, 200 and 300 customers
-took 2 s, 13 s and 90 s, and the last took 600 MB. Mixes that tie, or very nearly, each take that
-long again.
+Time grows steeply with the crowd. With four products and a roomy oven, mornings of up to 120, 200,
+300 and 400 customers took 1 s, 6 s, 40 s and 160 s, and the last took 1.6 GB. Each near tie that
+step 3 can't settle takes about that long again.
+
+Give every tray its real cost. If trays are free and the oven is roomy, a spare one changes the
+profit by almost nothing, and very many mixes nearly tie. With all four costs at 0, the 120-customer
+morning hadn't finished after four minutes. With costs of 0.01, it took 3 s.
 
 ## What's proved and what's tested
 Proved of the recommendation, for any bakery:
