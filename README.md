@@ -73,4 +73,4 @@ proofs don't say that it never stops that way, or how long it takes.
 Only tested:
 - Reading the file.
 - The rest of the report: its layout and headings, the first line, the profit line, the "Sells out" column, and the fractions of `--exact`. On small generated bakeries, the whole report is compared with that of a model that plays every sequence for every mix.
-- That real mornings get an answer within a minute. test/best_mix.stet runs the built program on 26 with up to 120 customers, and on 8 where up to 320 customers empty a small oven's shelves. It checks the mix and its profit against a separate calculation, in floats. slow/busy_is_best.sh, which the gate skips, does the same for a roomy oven.
+- That a run finishes. test/best_mix.stet gives the built program a minute for each of 26 mornings with up to 120 customers, and 8 where up to 320 customers buy all that a small oven bakes. It checks the mix and its profit against a separate calculation, in floats. slow/busy_is_best.sh, which the gate skips, does the same for a roomy oven.
