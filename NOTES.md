@@ -1,12 +1,7 @@
 # Notes
 
 ## Open questions about the spec
-- **Does a customer buy more than one item?** The spec doesn't say. Here each buys one, so a baker who sells rolls by the bag should count in bags.
-- **Do preferences change with the crowd?** Here they don't. Each customer's preference is drawn by the same odds, whatever the crowd and whoever came before.
-- **Is a leftover worth anything?** Here it's worth nothing.
-- **What does a standing order pay?** Here it pays the counter's price, and is always collected.
-- **How large a crowd must it handle?** The spec gives no size. Here any is accepted, and the figures stay exact, so with four products 400 customers take minutes and gigabytes, with no warning. The alternatives are a limit on the crowd, or figures that aren't exact.
-- **Is the tiniest gain worth another tray?** Here it is, by rule 4. So if trays cost 0 and the oven is roomy, it bakes trays that will almost never sell, and may take many minutes to choose them. The alternatives are to refuse a cost of 0, or to count profits within a cent as a tie.
+None. The owner has settled them, and the answers are among the rules below.
 
 ## Rules that must always hold
 1. My standing orders are always baked, and never sold to someone at the counter.
@@ -14,9 +9,17 @@
 3. The mix is whole trays, and fits my oven.
 4. No other mix that fits would earn me more, on average.
 5. The figures are exact: they count every sequence of customers, by its odds.
-6. A customer takes their favorite if it's there, else their second choice if that's there, and else leaves.
+6. A customer takes all they can of their favorite, up to their quantity, and turns to their second choice only for what's missing.
+7. Everyone is counted once: before rounding, Served, Switched, Short and Nothing add up exactly to Came, and Everyone's Came is the average crowd.
 
 ## Other rules
+- Preferences don't change with the crowd, or with who came before.
+- Leftovers are worth nothing. Standing orders pay the counter's price, and are always collected.
+- A crowd has no limit of its own, and the figures stay exact however long that takes.
+- A tray may cost 0, and the tiniest gain counts.
+- `quantity` and `second_quantity` are whole numbers from 1 to 50. Any other value is a mistake in the file, and so is a `second_quantity` with no second choice.
+- A customer who misses some of their favorite wants missing × `second_quantity` ÷ `quantity` of their second choice, to the nearest item, with a half going up. They take that many, or all that's left. There's no third choice.
+- `--customers` never changes the mix. Each of its figures, totals included, is rounded from its own exact value, so they needn't add up as printed.
 - Product names match whatever their case, and whatever spaces are around them.
 - A crowd or a preference with odds of 0 is checked, and then ignored. One that's listed twice has both its odds.
 - A second choice can't be the favorite itself.
