@@ -2,12 +2,14 @@
 
 pub const min_products = 3
 pub const max_products = 4
+pub const max_quantity = 50
 
 // Far above any bakery's numbers, and low enough that the product of two fits in an Int.
 const max_number = 1_000_000_000
 
 pub type Count = Int where 0 <= it <= max_number
 pub type PositiveCount = Int where 1 <= it <= max_number
+pub type Quantity = Int where 1 <= it <= max_quantity
 pub type Amount = Decimal(2)
 pub type Money = Amount where 0 <= it <= 1_000_000_000
 pub type Cents = Int where 0 <= it <= 100 * max_number
@@ -26,7 +28,14 @@ pub data Product {
 
 // Odds are relative to the others in the same list, so 1 and 3 mean the same as 25 and 75.
 pub data Crowd { customers: Count, odds: PositiveCount }
-pub data Preference { favorite: ProductId, second_choice: ProductId? = none, odds: PositiveCount }
+
+pub data Preference {
+  favorite: ProductId,
+  quantity: Quantity = 1,
+  second_choice: ProductId? = none,
+  second_quantity: Quantity = 1,  // in place of the favorite's whole quantity
+  odds: PositiveCount,
+} where second_choice != favorite
 
 pub data Bakery {
   oven_space: Count,

@@ -1,10 +1,56 @@
 // What one customer does at the counter.
-import ./bakery { Preference, ProductId, max_products }
+import ./bakery { Preference, ProductId, max_products, max_quantity }
 
 pub type Stock = Int where it >= 0
 
 // The items on sale, by product. A bakery with three products has none of the fourth.
 pub type Shelf = [Stock; max_products]
+
+pub type Items = Int where 0 <= it <= max_quantity
+
+// What one customer takes, by product.
+pub type Basket = [Items; max_products]
+
+pub fn basket_of(preference: Preference, shelf: Shelf) -> Basket {
+  // Nobody gets what isn't there, or what they didn't ask for.
+  claim every id in 0..max_products {
+    result[id] <= shelf[id]
+      and (result[id] == 0 or id == preference.favorite or preference.second_choice == id)
+  }
+
+  // They take all they can of their favorite, and turn to the second choice for what's missing.
+  claim result[preference.favorite] == min(preference.quantity, shelf[preference.favorite])
+  claim if preference.second_choice is some(second) {
+    missing = preference.quantity - result[preference.favorite]
+    result[second] == min(in_place_of(preference, missing), shelf[second])
+  }
+
+  // Nobody buys a second choice while their favorite is still on the shelf.
+  claim if preference.second_choice is some(second) and result[second] > 0 {
+    result[preference.favorite] == shelf[preference.favorite] < preference.quantity
+  }
+
+  var basket: Basket = [0; max_products]
+  basket[preference.favorite] = min(preference.quantity, shelf[preference.favorite])
+  missing = preference.quantity - basket[preference.favorite]
+  if missing > 0 and preference.second_choice is some(second) {
+    basket[second] = min(in_place_of(preference, missing), shelf[second])
+  }
+
+  basket
+}
+
+// Returns how many of the second choice a customer wants for these missing items of the favorite.
+fn in_place_of(preference: Preference, missing: Items) -> Items {
+  require missing <= preference.quantity
+
+  // It's within half an item of missing * second_quantity / quantity, and a half goes up.
+  claim (2 * result - 1) * preference.quantity
+    <= 2 * missing * preference.second_quantity
+    < (2 * result + 1) * preference.quantity
+
+  (2 * missing * preference.second_quantity + preference.quantity) / (2 * preference.quantity)
+}
 
 // Returns what a customer with this preference takes, or none if they leave with nothing.
 pub fn choice(preference: Preference, shelf: Shelf) -> ProductId? {

@@ -15,3 +15,33 @@ test "when the cheese bread runs out, some take rolls and others leave" {
   expect demand(preferences, [0, 1, 1, 0]) == Demand { buys: [0, 7, 0, 0], leaves: 3 }
   expect demand(preferences, [0, 0, 1, 0]) == Demand { buys: [0, 0, 2, 0], leaves: 8 }
 }
+
+const six_rolls_or_a_broa = Preference {
+  favorite: 1,
+  quantity: 6,
+  second_choice: 3,
+  second_quantity: 1,
+  odds: 1,
+}
+
+test "someone who wants 6 rolls or else a broa takes the broa once half the rolls are missing" {
+  expect basket_of(six_rolls_or_a_broa, [9, 7, 9, 9]) == [0, 6, 0, 0]
+  expect basket_of(six_rolls_or_a_broa, [9, 4, 9, 9]) == [0, 4, 0, 0]
+  expect basket_of(six_rolls_or_a_broa, [9, 3, 9, 9]) == [0, 3, 0, 1]
+  expect basket_of(six_rolls_or_a_broa, [9, 0, 9, 9]) == [0, 0, 0, 1]
+  expect basket_of(six_rolls_or_a_broa, [9, 3, 9, 0]) == [0, 3, 0, 0]
+}
+
+test "a second quantity may be the larger, and is limited by what's left" {
+  two_broas_or_five_rolls = Preference {
+    favorite: 3,
+    quantity: 2,
+    second_choice: 1,
+    second_quantity: 5,
+    odds: 1,
+  }
+
+  expect basket_of(two_broas_or_five_rolls, [9, 9, 9, 0]) == [0, 5, 0, 0]
+  expect basket_of(two_broas_or_five_rolls, [9, 9, 9, 1]) == [0, 3, 0, 1]
+  expect basket_of(two_broas_or_five_rolls, [9, 2, 9, 1]) == [0, 2, 0, 1]
+}
