@@ -52,6 +52,39 @@ fn in_place_of(preference: Preference, missing: Items) -> Items {
   (2 * missing * preference.second_quantity + preference.quantity) / (2 * preference.quantity)
 }
 
+// What's left once a basket has been filled from this shelf.
+pub spec fn without(shelf: Shelf, basket: Basket) -> Shelf {
+  [
+    max(shelf[0] - basket[0], 0),
+    max(shelf[1] - basket[1], 0),
+    max(shelf[2] - basket[2], 0),
+    max(shelf[3] - basket[3], 0),
+  ]
+}
+
+pub fn after_basket(shelf: Shelf, basket: Basket) -> Shelf {
+  claim result == without(shelf, basket)
+
+  [shelf[0] - basket[0], shelf[1] - basket[1], shelf[2] - basket[2], shelf[3] - basket[3]]
+}
+
+// Something that the next customer may take, and its odds.
+pub data Outcome { basket: Basket, odds: Int }
+
+// Preferences that fill the same basket share an outcome.
+pub fn outcomes(preferences: [Preference], shelf: Shelf) -> List<Outcome> {
+  var found = List<Outcome>()
+  for preference in preferences {
+    basket = basket_of(preference, shelf)
+    match found.find_where(outcome => outcome.basket == basket) {
+      some(at) => found[at].odds += preference.odds
+      none => found.push(Outcome { basket, odds: preference.odds })
+    }
+  }
+
+  found
+}
+
 // Returns what a customer with this preference takes, or none if they leave with nothing.
 pub fn choice(preference: Preference, shelf: Shelf) -> ProductId? {
   // Nobody gets what isn't there, or what they didn't ask for.

@@ -45,3 +45,10 @@ test "a second quantity may be the larger, and is limited by what's left" {
   expect basket_of(two_broas_or_five_rolls, [9, 9, 9, 1]) == [0, 3, 0, 1]
   expect basket_of(two_broas_or_five_rolls, [9, 2, 9, 1]) == [0, 2, 0, 1]
 }
+
+test "preferences that fill the same basket share an outcome" {
+  preferences = [cheese_or_roll, six_rolls_or_a_broa, roll_or_sonho]
+  expect outcomes(preferences, [0, 1, 0, 0]) == [Outcome { basket: [0, 1, 0, 0], odds: 8 }]
+  expect outcomes(preferences, [0, 2, 0, 1])
+    == [Outcome { basket: [0, 1, 0, 0], odds: 7 }, Outcome { basket: [0, 2, 0, 1], odds: 1 }]
+}

@@ -35,16 +35,29 @@ fn Expected.play(edit self, bakery: Bakery, morning: Morning, waiting: Int, weig
   if waiting == 0 { return @close(bakery, morning, weight) }
   for preference in bakery.preferences {
     var next = morning
-    for wish in [preference.favorite, preference.second_choice else preference.favorite] {
-      if next.on_shelf[wish] > 0 {
-        next.on_shelf[wish] -= 1
-        next.sold[wish] += 1
-        break
-      }
+    missing = preference.quantity - next.sell(preference.favorite, preference.quantity)
+    if preference.second_choice is some(second) {
+      // Count up to the nearest whole item, with a half going up.
+      share = F64(missing * preference.second_quantity) / F64(preference.quantity)
+      var wanted = 0
+      while F64(wanted) + 0.5 <= share { wanted += 1 }
+      _ = next.sell(second, wanted)
     }
 
     @play(bakery, next, waiting - 1, weight * preference.odds)
   }
+}
+
+// Hands items over one by one while they last, and returns how many that was.
+fn Morning.sell(edit self, id: Int, wanted: Int) -> Int {
+  var given = 0
+  while given < wanted and @on_shelf[id] > 0 {
+    @on_shelf[id] -= 1
+    @sold[id] += 1
+    given += 1
+  }
+
+  given
 }
 
 fn Expected.close(edit self, bakery: Bakery, morning: Morning, weight: Int) {

@@ -77,7 +77,7 @@ pub spec fn all_odds(preferences: [Preference]) -> Int {
 }
 
 pub spec fn after_visit(preference: Preference, shelf: Shelf) -> Shelf {
-  if counter.choice(preference, shelf) is some(product) { one_fewer(shelf, product) } else { shelf }
+  counter.without(shelf, counter.basket_of(preference, shelf))
 }
 
 pub spec fn one_fewer(shelf: Shelf, product: ProductId) -> Shelf {

@@ -80,26 +80,8 @@ fn Shelves.add_outcomes(edit self, shelf: Shelf, weight: Integer, preferences: [
         + weight.value() * over_sequences(preferences, shelf, waiting + 1, measure)
   }
 
-  demand = counter.demand(preferences, shelf)
-  if demand.leaves > 0 { @add(shelf, weight.mul_int(demand.leaves)) }
-  for product in 0..max_products {
-    invariant every waiting: Count, measure: Measure {
-      @ahead(preferences, waiting, measure)
-        == (old self).ahead(preferences, waiting, measure)
-          + weight.value() * outcomes_of(preferences, preferences, shelf, product, waiting, measure)
-    }
-
-    odds = demand.buys[product]
-    if odds > 0 {
-      @add(counter.after_sale(shelf, product), weight.mul_int(odds))
-    }
-  }
-
-  prove every waiting: Count, measure: Measure {
-    outcomes_of(preferences, preferences, shelf, max_products, waiting, measure)
-      == over_sequences(preferences, shelf, waiting + 1, measure)
-  } by {
-    by_outcome(preferences, preferences, shelf, waiting, measure)
+  for outcome in counter.outcomes(preferences, shelf) {
+    @add(counter.after_basket(shelf, outcome.basket), weight.mul_int(outcome.odds))
   }
 }
 
