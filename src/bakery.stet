@@ -72,3 +72,21 @@ pub fn Bakery.highest_price_cents(self) -> Cents {
 
   max(max(@price_cents(0), @price_cents(1)), max(@price_cents(2), @price_cents(3)))
 }
+
+// Returns the most items that one customer could take in all.
+pub fn Bakery.largest_quantity(self) -> Quantity {
+  claim every each in @preferences {
+    each.quantity <= result and (each.second_choice is none or each.second_quantity <= result)
+  }
+
+  var largest: Quantity = 1
+  for each in @preferences {
+    largest = max(largest, each.quantity)
+    if each.second_choice is not none { largest = max(largest, each.second_quantity) }
+  }
+
+  largest
+}
+
+// No customer pays more than this.
+pub fn Bakery.highest_bill_cents(self) -> Int { @largest_quantity() * @highest_price_cents() }

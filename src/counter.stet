@@ -1,6 +1,8 @@
 // What one customer does at the counter.
 import ./bakery { Preference, ProductId, max_products, max_quantity }
 
+part proofs/counter
+
 pub type Stock = Int where it >= 0
 
 // The items on sale, by product. A bakery with three products has none of the fourth.
@@ -71,10 +73,31 @@ pub fn after_basket(shelf: Shelf, basket: Basket) -> Shelf {
 // Something that the next customer may take, and its odds.
 pub data Outcome { basket: Basket, odds: Int }
 
-// Preferences that fill the same basket share an outcome.
+// Each basket has the odds of all the preferences that fill it.
+pub spec fn are_outcomes(preferences: [Preference], shelf: Shelf, found: [Outcome]) -> Bool {
+  (every outcome in found {
+    outcome.odds > 0 and any each in preferences { basket_of(each, shelf) == outcome.basket }
+  })
+    and every basket: Basket {
+      odds_of(found, basket) == preferences.sum(each => if basket_of(each, shelf) == basket {
+        Int(each.odds)
+      } else {
+        0
+      })
+    }
+}
+
+pub spec fn odds_of(found: [Outcome], basket: Basket) -> Int {
+  found.sum(outcome => if outcome.basket == basket { outcome.odds } else { 0 })
+}
+
 pub fn outcomes(preferences: [Preference], shelf: Shelf) -> List<Outcome> {
+  claim are_outcomes(preferences, shelf, result)
+
   var found = List<Outcome>()
-  for preference in preferences {
+  for done, preference in preferences {
+    invariant are_outcomes(preferences[..done], shelf, found)
+
     basket = basket_of(preference, shelf)
     match found.find_where(outcome => outcome.basket == basket) {
       some(at) => found[at].odds += preference.odds
@@ -85,58 +108,29 @@ pub fn outcomes(preferences: [Preference], shelf: Shelf) -> List<Outcome> {
   found
 }
 
-// Returns what a customer with this preference takes, or none if they leave with nothing.
-pub fn choice(preference: Preference, shelf: Shelf) -> ProductId? {
-  // Nobody gets what isn't there, or what they didn't ask for.
-  claim if result is some(product) {
-    shelf[product] > 0 and (product == preference.favorite or preference.second_choice == product)
-  }
+// Returns the most of each product that one customer could take.
+pub fn most_taken(preferences: [Preference]) -> Basket {
+  claim are_within(preferences, result)
 
-  // Nobody goes without their favorite while it's there, or leaves while their second choice is.
-  claim if shelf[preference.favorite] > 0 { result == preference.favorite }
-  claim if preference.second_choice is some(second) and shelf[second] > 0 { result is not none }
-
-  if shelf[preference.favorite] > 0 { return preference.favorite }
-  second = try preference.second_choice
-  if shelf[second] > 0 { second } else { none }
-}
-
-pub fn after_sale(shelf: Shelf, product: ProductId) -> Shelf {
-  require shelf[product] > 0
-  claim every other in 0..max_products { result[other] == shelf[other] - Int(other == product) }
-
-  var rest = shelf
-  rest[product] -= 1
-  rest
-}
-
-// The odds of each thing that the next customer may do.
-pub data Demand { buys: [Int; max_products], leaves: Int }
-
-// The odds that the next customer takes this product, or with none, that they leave.
-pub spec fn odds_of(preferences: [Preference], shelf: Shelf, taken: ProductId?) -> Int {
-  claim result >= 0
-
-  preferences.sum(preference => if choice(preference, shelf) == taken {
-    Int(preference.odds)
-  } else {
-    0
-  })
-}
-
-pub fn demand(preferences: [Preference], shelf: Shelf) -> Demand {
-  claim result.leaves == odds_of(preferences, shelf, none)
-  claim every product in 0..max_products {
-    result.buys[product] == odds_of(preferences, shelf, product)
-  }
-
-  var buys = [0; max_products], leaves = 0
+  var most: Basket = [0; max_products]
   for preference in preferences {
-    match choice(preference, shelf) {
-      some(product) => buys[product] += preference.odds
-      none => leaves += preference.odds
+    most[preference.favorite] = max(most[preference.favorite], preference.quantity)
+    if preference.second_choice is some(second) {
+      most[second] = max(most[second], preference.second_quantity)
     }
   }
 
-  Demand { buys, leaves }
+  most
+}
+
+pub spec fn are_within(preferences: [Preference], most: Basket) -> Bool {
+  every preference in preferences {
+    preference.quantity <= most[preference.favorite]
+      and if preference.second_choice is some(second) { preference.second_quantity <= most[second] }
+  }
+}
+
+// The two shelves only differ in stock that this many customers could never reach.
+pub spec fn look_alike(most: Basket, a: Shelf, b: Shelf, customers: Int) -> Bool {
+  every id in 0..max_products { a[id] == b[id] or min(a[id], b[id]) >= customers * most[id] }
 }

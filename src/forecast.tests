@@ -28,16 +28,8 @@ test "if nobody comes, only the standing order is sold" {
   expect forecast.profit_cents.to_int() == -50
 }
 
-test "a forecast equals the model's" (
-  sketch: Sketch,
-  extra_trays: [samples.UpToThree; 4],
-  quantities: [samples.OneToThree; 6],
-) {
-  var shop = sketch.build()
-  for at, edit preference in shop.preferences {
-    (preference.quantity, preference.second_quantity) = (quantities[at], quantities[3 + at])
-  }
-
+test "a forecast equals the model's" (sketch: Sketch, extra_trays: [samples.UpToThree; 4]) {
+  shop = sketch.build()
   var mix = mixes.smallest(shop)
   for id in 0..shop.products.size { mix[id] += extra_trays[id] }
 

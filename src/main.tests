@@ -73,7 +73,7 @@ fn printed_lines(arguments: Str, file: Str) -> List<Text> {
 }
 
 test "the printed report is the model's, rounded or exact" (sketch: Sketch) with scenarios {
-  shop = sketch.build()
+  shop = Sketch { ..sketch, has_quantities: false }.build()
   with_tool(() => {
     expect printed_lines("", samples.file_of(shop)) == model_report.lines(shop, is_exact: false)
     expect printed_lines("--exact", samples.file_of(shop))

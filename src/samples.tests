@@ -27,6 +27,7 @@ pub fn corner_bakery() -> Bakery {
 // that sell-outs and ties are common.
 pub type UpToThree = Int where 0 <= it <= 3
 pub type OneToThree = Int where 1 <= it <= 3
+pub type OneToFour = Int where 1 <= it <= 4
 pub type UpToSeven = Int where 0 <= it <= 7
 
 pub data ProductSketch {
@@ -39,7 +40,14 @@ pub data ProductSketch {
 }
 
 pub data CrowdSketch { customers: UpToSeven, odds: OneToThree }
-pub data PreferenceSketch { favorite: UpToThree, second_choice: UpToThree, odds: OneToThree }
+
+pub data PreferenceSketch {
+  favorite: UpToThree,
+  quantity: OneToFour,
+  second_choice: UpToThree,
+  second_quantity: OneToFour,
+  odds: OneToThree,
+}
 
 pub data Sketch {
   spare_space: UpToThree,
@@ -49,6 +57,7 @@ pub data Sketch {
   crowds: [CrowdSketch; 3],
   preference_count: OneToThree,
   preferences: [PreferenceSketch; 3],
+  has_quantities: Bool,
 }
 
 // The oven always has room for the standing orders.
@@ -63,7 +72,9 @@ pub fn Sketch.build(self) -> Bakery {
       customers: crowd.customers,
       odds: crowd.odds,
     }),
-    preferences: @preferences[..@preference_count].map(sketch => sketch.preference(count)),
+    preferences: @preferences[..@preference_count].map(
+      sketch => sketch.preference(count, @has_quantities)
+    ),
   }
 }
 
@@ -78,12 +89,14 @@ fn ProductSketch.product(self, name: Str) -> Product {
   }
 }
 
-fn PreferenceSketch.preference(self, product_count: Int) -> Preference {
+fn PreferenceSketch.preference(self, product_count: Int, has_quantities: Bool) -> Preference {
   favorite = @favorite % product_count
   second = @second_choice % product_count
   Preference {
     favorite,
+    quantity: if has_quantities { @quantity } else { 1 },
     second_choice: if second == favorite { none } else { second },
+    second_quantity: if has_quantities { @second_quantity } else { 1 },
     odds: @odds,
   }
 }

@@ -79,9 +79,3 @@ pub spec fn all_odds(preferences: [Preference]) -> Int {
 pub spec fn after_visit(preference: Preference, shelf: Shelf) -> Shelf {
   counter.without(shelf, counter.basket_of(preference, shelf))
 }
-
-pub spec fn one_fewer(shelf: Shelf, product: ProductId) -> Shelf {
-  var rest = shelf
-  if rest[product] > 0 { rest[product] -= 1 }
-  rest
-}

@@ -2,8 +2,8 @@
 // shelf.
 import big { Integer }
 import ./bakery { Count, Preference, max_products }
-import ./counter { Shelf, odds_of }
-import ./sequences { Measure, one_fewer, over_sequences }
+import ./counter { Shelf }
+import ./sequences { Measure, over_sequences }
 
 part proofs/shelves
 

@@ -15,7 +15,7 @@ import ./worth { all_sequences, odds_up_to }
 part proofs/shortlist
 
 // Averaging over the crowds may slip twice more for each customer.
-const slips_per_customer = takings.slips_per_customer + 2
+fn slips_per_customer(bakery: Bakery) -> Int { takings.slips_per_customer(bakery) + 2 }
 
 // The exact expected profit, in grains, lies between these.
 data Bounds { low: i128, high: i128 }
@@ -119,7 +119,7 @@ fn bounds_of(bakery: Bakery, mix: Mix, at_counter: F64) -> Bounds {
 
   scale = scale_of(bakery)
   profit = grains.of(at_counter, scale) + before_opening(bakery, mix) * scale
-  margin = slips_per_customer * bakery.largest_crowd() * grains.slip
+  margin = i128(slips_per_customer(bakery)) * bakery.largest_crowd() * grains.slip
   proof average_is_close(bakery, at_counter, on_sale(bakery, mix))
   proof worth.profit_is_takings(bakery, mix)
   Bounds { low: profit - margin, high: profit + margin }

@@ -3,23 +3,19 @@
 // It works backward from closing time. With one more customer to come, a shelf is worth what that
 // customer pays, plus the worth of the shelf that they leave.
 import ./bakery { Bakery, Count, ProductId, max_products }
-import ./counter { Shelf, Stock, odds_of }
+import ./counter { Basket, Items, Outcome, Shelf, are_outcomes, look_alike, without }
 import ./grains { Scale, Target, chance_of, is_near }
 import ./mixes { Mix }
-import ./sequences { all_odds, one_fewer }
+import ./sequences { all_odds }
 import ./worth { all_sequences }
 
 part proofs/takings
-
-// The most slips that one customer adds to an estimate: 9 in what they pay, and 10 in the rest.
-pub const slips_per_customer = 19
 
 pub type Takings {
   cents: List<F64>,         // by shelf, a row at a time
   rows: List<Row>,          // each comes after the rows that a sale turns it into
   spans: Map<Shelf, Span>,  // by the row's first shelf
-  visits: List<Visit>,      // by the products in stock, with a bit for each
-  largest_crowd: Count,
+  reach: Shelf,
 
   pub readonly bakery: ProofOnly<Bakery>,
   pub readonly customers: ProofOnly<Count>,      // still to come
@@ -27,8 +23,8 @@ pub type Takings {
 }
   claim @shelves.size == @cents.size,
     all_estimated(@bakery, @cents, @shelves, 0, @cents.size, @customers)
-  claim is_laid_out(@rows, @shelves), all_found(@spans, @shelves), are_visits(@bakery, @visits)
-  claim @largest_crowd == @bakery.largest_crowd()
+  claim is_laid_out(@bakery, @rows, @shelves), all_found(@spans, @shelves)
+  claim @reach == reach_of(@bakery)
 
 type ListSize = Int where 0 <= it <= Size.max_items()
 
@@ -39,19 +35,43 @@ data Span { start: Size, size: Size }
 data Row {
   start: Size,
   size: Size,
-  in_stock: Int,                         // a bit for each of the other products
-  after_sale: [Size; max_products - 1],  // where the row with one fewer of each starts
+  habits: Frozen<Habits>,
+  after_sale: List<Size>,  // where the row that's left by each of the habits' sales starts
   first: ProofOnly<Shelf>,
 }
 
-// What the next customer pays on average, and the chance of each thing that they may do.
-data Visit { cents: F64, buys: [F64; max_products], leaves: F64 }
+// What customers do along a row. Rows share this if no one customer could tell them apart.
+data Habits {
+  sales: List<Basket>,  // what they may take of the other products
+  visits: List<Visit>,  // by the stock of the first product. The last also serves for any more.
+}
+
+// What the next customer pays on average, and a step for each thing that they may do.
+data Visit { cents: F64, steps: List<Step>, outcomes: ProofOnly<List<Outcome>> }
+data Step { chance: F64, first_items: Items, sale: Size }
+
+// Returns the most things that one customer may do at any shelf. A basket of up to q items holds
+// nothing, one product in 4q ways, or two in 3q(q - 1) ways.
+fn most_outcomes(bakery: Bakery) -> Int {
+  claim 1 <= result <= 8000
+
+  items = bakery.largest_quantity()
+  min(bakery.preferences.size, 1 + items + 3 * items * items)
+}
+
+// Returns the most slips that one customer adds to an estimate. Each outcome adds two to what they
+// pay and two to the rest, and turning their bill into a float adds one.
+pub fn slips_per_customer(bakery: Bakery) -> Int {
+  claim 5 <= result <= 32_001
+
+  4 * most_outcomes(bakery) + 1
+}
 
 // Returns the finest scale that can measure any morning's takings.
 pub fn scale_of(bakery: Bakery) -> Scale {
-  claim (bakery.largest_crowd() + 1) * bakery.highest_price_cents() * result <= grains.most_grains
+  claim (bakery.largest_crowd() + 1) * bakery.highest_bill_cents() * result <= grains.most_grains
 
-  grains.scale_for(i128(bakery.largest_crowd() + 1) * bakery.highest_price_cents())
+  grains.scale_for(i128(bakery.largest_crowd() + 1) * bakery.highest_bill_cents())
 }
 
 // A shelf's exact takings from this many customers, and the slips that they allow.
@@ -59,7 +79,7 @@ pub spec fn target_of(bakery: Bakery, shelf: Shelf, customers: Int) -> Target {
   weight = all_sequences(bakery, customers)
   Target {
     cents: worth.takings(bakery, shelf, customers),
-    slips: slips_per_customer * customers * weight,
+    slips: slips_per_customer(bakery) * customers * weight,
     weight,
   }
 }
@@ -73,31 +93,31 @@ pub spec fn is_estimate(bakery: Bakery, cents: F64, shelf: Shelf, customers: Int
 pub fn Takings.new(bakery: Bakery, candidates: [Mix]) -> Takings {
   claim result.bakery == bakery, result.customers == 0
 
+  most_taken = counter.most_taken(bakery.preferences)
   most_sales = most_sales_of(bakery, candidates)
-
-  // The table begins with a row of zeros, which stands in for the sale of what's out of stock.
-  var size: ListSize = most_stock(bakery, most_sales, [0; max_products], 0) + 1
-  var rows = List<Row>(), spans = Map<Shelf, Span>()
-  spec var shelves = empty_shelves(size)
+  var size: ListSize = 0
+  var rows = List<Row>(), spans = Map<Shelf, Span>(), known = Map<Shelf, Frozen<Habits>>()
+  spec var shelves = List<Shelf>()
   for first in first_shelves(bakery, most_sales) {
-    invariant shelves.size == size, is_laid_out(rows, shelves), all_found(spans, shelves)
+    invariant shelves.size == size, is_laid_out(bakery, rows, shelves), all_found(spans, shelves)
+    invariant every seen, habits in known { are_habits(bakery, seen, habits) }
+
+    seen = at_most(first, [most_taken[0], most_taken[1], most_taken[2], most_taken[3]])
+    if not known.has(seen) { known[seen] = Frozen.of(habits_of(bakery, seen)) }
 
     span = Span { start: size, size: most_stock(bakery, most_sales, first, 0) + 1 }
+    spec before = spans
+    spans[first] = span
     row = Row {
       start: span.start,
       size: span.size,
-      in_stock: others_in_stock(first),
-      after_sale: [
-        start_after_sale(spans, first, 1, span.size),
-        start_after_sale(spans, first, 2, span.size),
-        start_after_sale(spans, first, 3, span.size),
-      ],
+      habits: known[seen],
+      after_sale: starts_after(known[seen].sales, spans, first, span.size),
       first: proof_only(first),
     }
 
-    proof adds_row(rows, spans, shelves, row)
+    proof adds_row(bakery, rows, before, spans, shelves, row, seen)
     spec shelves = shelves + row_shelves(first, span.size)
-    spans[first] = span
     size += span.size
     rows.push(row)
   }
@@ -108,27 +128,26 @@ pub fn Takings.new(bakery: Bakery, candidates: [Mix]) -> Takings {
     cents,
     rows,
     spans,
-    visits: List.filled_by(1 << max_products, in_stock => visit(bakery, in_stock)),
-    largest_crowd: bakery.largest_crowd(),
+    reach: reach_of(bakery),
     bakery: proof_only(bakery),
     customers: proof_only(0),
     shelves: proof_only(shelves),
   }
 }
 
-fn others_in_stock(shelf: Shelf) -> Int {
-  2 * Int(shelf[1] > 0) + 4 * Int(shelf[2] > 0) + 8 * Int(shelf[3] > 0)
-}
+// Returns where the row that's left by each of these sales starts.
+fn starts_after(sales: [Basket], spans: Map<Shelf, Span>, first: Shelf, size: Size) -> List<Size> {
+  claim result.size == sales.size
+  claim every at, sale in sales {
+    spans.get(without(first, sale)) is some(span) and result[at] == span.start and size <= span.size
+  }
 
-// Returns where the row with one fewer of a product starts, or the zeros if it's out of stock.
-fn start_after_sale(spans: Map<Shelf, Span>, first: Shelf, id: ProductId, size: Size) -> Size {
-  claim first[id] == 0
-    or (spans.get(one_fewer(first, id)) is some(span)
-      and result == span.start
-      and size <= span.size)
+  var starts = List<Size>()
+  for sale in sales {
+    starts.push(spans[counter.after_basket(first, sale)].start_of(size))
+  }
 
-  if first[id] == 0 { return 0 }
-  spans[counter.after_sale(first, id)].start_of(size)
+  starts
 }
 
 // Returns where the row's first few shelves start. Reading past its end would find another row's.
@@ -145,8 +164,18 @@ fn most_sales_of(bakery: Bakery, candidates: [Mix]) -> Shelf {
     for id, stock in mixes.opening_shelf(bakery, mix) { most[id] = max(most[id], stock) }
   }
 
-  for edit stock in most { stock = min(stock, bakery.largest_crowd()) }
-  most
+  at_most(most, reach_of(bakery))
+}
+
+// Returns the most of each product that the largest crowd could take.
+fn reach_of(bakery: Bakery) -> Shelf {
+  most = counter.most_taken(bakery.preferences)
+  crowd = bakery.largest_crowd()
+  [crowd * most[0], crowd * most[1], crowd * most[2], crowd * most[3]]
+}
+
+fn at_most(shelf: Shelf, most: Shelf) -> Shelf {
+  [min(shelf[0], most[0]), min(shelf[1], most[1]), min(shelf[2], most[2]), min(shelf[3], most[3])]
 }
 
 // Lists, in order, the shelves that the oven could fill and that have none of the first product.
@@ -176,23 +205,59 @@ fn most_stock(bakery: Bakery, most_sales: Shelf, shelf: Shelf, id: ProductId) ->
   min(mixes.opening_shelf(bakery, mix)[id], most_sales[id])
 }
 
-fn visit(bakery: Bakery, in_stock: Int) -> Visit {
-  claim is_visit(bakery, one_of_each(in_stock), result)
+fn habits_of(bakery: Bakery, first: Shelf) -> Habits {
+  claim are_habits(bakery, first, result)
 
-  var shelf: Shelf = [0; max_products]
-  for id in 0..max_products { shelf[id] = (in_stock >> id) & 1 }
-  prove shelf == one_of_each(in_stock)
-  demand = counter.demand(bakery.preferences, shelf)
-  total_odds = F64(bakery.total_preference_odds())
+  plenty = counter.most_taken(bakery.preferences)[0]
+  by_stock = List.filled_by(plenty + 1, stock => counter.outcomes(bakery.preferences, [
+    stock,
+    first[1],
+    first[2],
+    first[3],
+  ]))
 
-  var cents = 0.0, buys = [0.0; max_products]
-  for id in 0..max_products {
-    buys[id] = F64(demand.buys[id]) / total_odds
-    cents += buys[id] * F64(bakery.price_cents(id))
+  var sales = List<Basket>()
+  for outcomes in by_stock {
+    for outcome in outcomes { _ = sales.push_unique(other_products(outcome.basket)) }
   }
 
-  proof worth.odds_add_up(bakery.preferences, shelf)
-  Visit { cents, buys, leaves: F64(demand.leaves) / total_odds }
+  var visits = List<Visit>()
+  for stock, outcomes in by_stock {
+    visits.push(visit(bakery, proof_only(stocked(first, stock)), outcomes, sales))
+  }
+
+  Habits { sales, visits }
+}
+
+fn other_products(basket: Basket) -> Basket { [0, basket[1], basket[2], basket[3]] }
+
+fn visit(bakery: Bakery, shelf: ProofOnly<Shelf>, outcomes: [Outcome], sales: [Basket]) -> Visit {
+  require outcomes.size <= most_outcomes(bakery)
+  proved require are_outcomes(bakery.preferences, shelf, outcomes)
+  claim is_visit(bakery, shelf, sales, result)
+
+  total_odds = F64(bakery.total_preference_odds())
+  proof worth.odds_add_up(bakery.preferences, shelf, outcomes)
+  var cents = 0.0, steps = List<Step>()
+  for at, outcome in outcomes {
+    invariant identical(cents, pays_for(bakery, outcomes[..at]))
+    invariant are_steps(bakery, outcomes[..at], sales, steps)
+
+    chance = F64(outcome.odds) / total_odds
+    sale = sales.find(other_products(outcome.basket)) else panic("every sale is listed")
+    cents += chance * F64(bill_of(bakery, outcome.basket))
+    steps.push(Step { chance, first_items: outcome.basket[0], sale })
+  }
+
+  Visit { cents, steps, outcomes: proof_only(outcomes) }
+}
+
+fn bill_of(bakery: Bakery, basket: Basket) -> Int {
+  claim result == worth.paid(bakery, basket)
+
+  var cents = 0
+  for id in 0..max_products { cents += basket[id] * bakery.price_cents(id) }
+  cents
 }
 
 // Returns where a candidate's opening shelf is kept. Stock that could never be sold changes no
@@ -200,17 +265,13 @@ fn visit(bakery: Bakery, in_stock: Int) -> Visit {
 pub fn Takings.position(self, opening: Shelf) -> Size {
   claim result < @shelves.size, is_as_good(@bakery, @shelves[result], opening)
 
-  var first: Shelf = [0; max_products]
-  for id in 1..max_products { first[id] = min(opening[id], @largest_crowd) }
-  stock = min(opening[0], @largest_crowd)
-  @spans[first].start_of(stock + 1) + stock
+  kept = at_most(opening, @reach)
+  @spans[[0, kept[1], kept[2], kept[3]]].start_of(kept[0] + 1) + kept[0]
 }
 
 // The two shelves only differ in stock that no crowd could reach.
 pub spec fn is_as_good(bakery: Bakery, a: Shelf, b: Shelf) -> Bool {
-  every id in 0..max_products {
-    a[id] == b[id] or min(a[id], b[id]) >= bakery.largest_crowd()
-  }
+  look_alike(counter.most_taken(bakery.preferences), a, b, bakery.largest_crowd())
 }
 
 pub fn Takings.cents_at(self, position: Size) -> F64 {
@@ -246,32 +307,66 @@ pub fn Takings.add_customer(edit self) {
     )
 
     spec before = @cents
-    update_row(edit @cents[row.start..], @cents[..row.start], row, @visits)
-    proof row_is_estimated(@bakery, @customers, @shelves, @visits, row, before, @cents)
+    update_row(edit @cents, row)
+    proof row_is_estimated(@bakery, @customers, @shelves, row, before, @cents)
   }
 
-  proof zeros_stay(@bakery, @customers)
   @customers = proof_only(@customers + 1)
 }
 
-simd fn update_row(edit rest: [F64], earlier: [F64], row: Row, visits: [Visit]) {
-  claim is_updated(old rest, earlier, row, visits, rest)
+// Shelves with plenty of the first product all get the same visit, so they're updated side by side.
+simd fn update_row(edit cents: [F64], row: Row) {
+  proved require reads_downward(row)
+  claim is_updated(old cents, row, 0, cents)
 
-  edit cents = rest[..row.size]
-  second = earlier[row.after_sale[0]..][..row.size]
-  third = earlier[row.after_sale[1]..][..row.size]
-  fourth = earlier[row.after_sale[2]..][..row.size]
+  visits = row.habits.visits[..]
+  plenty = visits.size - 1
+  spec before = cents[..]
+  var stock = row.size
+  while stock >= plenty + 16 {
+    invariant stock <= row.size, is_updated(before, row, stock, cents)
 
-  stocked = visits[row.in_stock + 1]
-  for at in reverse 1..row.size {
-    cents[at] = stocked.worth(cents[at], [cents[at - 1], second[at], third[at], fourth[at]])
+    stock -= 16
+    update_shelves<16>(edit cents, row, visits[plenty], stock, proof_only(before))
   }
 
-  cents[0] = visits[row.in_stock].worth(cents[0], [0.0, second[0], third[0], fourth[0]])
+  while stock >= plenty + 4 {
+    invariant stock <= row.size, is_updated(before, row, stock, cents)
+
+    stock -= 4
+    update_shelves<4>(edit cents, row, visits[plenty], stock, proof_only(before))
+  }
+
+  while stock > 0 {
+    invariant stock <= row.size, is_updated(before, row, stock, cents)
+
+    stock -= 1
+    update_shelves<1>(edit cents, row, visits[min(stock, plenty)], stock, proof_only(before))
+  }
 }
 
-inline fn Visit.worth(self, unchanged: F64, after_sale: [F64; max_products]) -> F64 {
-  var cents = @cents + @leaves * unchanged
-  for id in 0..max_products { cents += @buys[id] * after_sale[id] }
-  cents
+// Updates n shelves of a row, from the one with this stock of the first product up.
+inline fn update_shelves<n>(
+  edit cents: [F64],
+  row: Row,
+  visit: Visit,
+  stock: Size,
+  before: ProofOnly<List<F64>>,
+) {
+  proved require reads_downward(row), stock + n <= row.size
+  proved require every at in stock..stock + n { identical(visit, visit_at(row, at)) }
+  proved require is_updated(before, row, stock + n, cents)
+  claim is_updated(before, row, stock, cents)
+
+  var sums = [visit.cents; n]
+  for done, step in visit.steps {
+    invariant every at in 0..n {
+      identical(sums[at], with_steps(before, row, visit.cents, visit.steps[..done], stock + at))
+    }
+
+    rest = cents[row.after_sale[step.sale] + stock - step.first_items..][..n]
+    for at in 0..n { sums[at] += step.chance * rest[at] }
+  }
+
+  cents[row.start + stock..][..n].copy_from(sums)
 }

@@ -1,10 +1,10 @@
-import ./bakery { Crowd }
+import ./bakery { Crowd, Quantity }
 import ./model
 import ./samples { Sketch }
 
-test "every mix's takings are the model's, to within rounding" (sketch: Sketch) {
-  customers = sketch.crowds[0].customers
-  shop = Bakery { ..sketch.build(), crowds: [Crowd { customers, odds: 1 }] }
+// The bakery has one crowd.
+fn expect_model_takings(shop: Bakery) {
+  customers = shop.largest_crowd()
   candidates = mixes.candidates(shop, samples.no_limits)
   var table = Takings(shop, candidates)
   for _ in 0..customers { table.add_customer() }
@@ -21,4 +21,20 @@ test "every mix's takings are the model's, to within rounding" (sketch: Sketch) 
     error = table.cents_at(table.position(mixes.opening_shelf(shop, mix))) - cents
     expect error.abs() <= cents * F64(16 * customers) * F64.epsilon()
   }
+}
+
+test "every mix's takings are the model's, to within rounding" (sketch: Sketch) {
+  crowds: List<Crowd> = [Crowd { customers: sketch.crowds[0].customers, odds: 1 }]
+  expect_model_takings(Bakery { ..sketch.build(), crowds })
+}
+
+// Rows this long are updated 16 shelves at a time, then 4, and then one by one.
+test "long rows give the model's takings too" (sketch: Sketch, quantities: [Quantity; 6]) {
+  var shop = Bakery { ..sketch.build(), crowds: [Crowd { customers: 3, odds: 1 }] }
+  shop.products[0].tray_size = 29
+  for at, edit preference in shop.preferences {
+    (preference.quantity, preference.second_quantity) = (quantities[at], quantities[3 + at])
+  }
+
+  expect_model_takings(shop)
 }

@@ -2,12 +2,11 @@
 // the lemmas tie it to the profit that a forecast would find. Nothing here runs.
 import big { power }
 import ./bakery { Bakery, Count, Crowd, Preference, ProductId, max_products }
-import ./counter { Shelf, odds_of }
+import ./counter { Basket, Outcome, Shelf, basket_of, look_alike, without }
 import ./forecast { all_mornings }
 import ./mixes { Mix, on_sale }
 import ./ranking { profit_from, profit_of }
-import ./sequences { all_odds, one_fewer, over_crowds, over_sequences }
-import ./shelves
+import ./sequences { all_odds, led_by, over_crowds, over_sequences }
 
 part proofs/worth
 
@@ -20,25 +19,40 @@ pub spec fn all_sequences(bakery: Bakery, customers: Int) -> Int {
 
 // The cents that this many customers pay, times `all_sequences`.
 pub spec fn takings(bakery: Bakery, shelf: Shelf, customers: Int) -> Int {
-  decreases customers
+  decreases (customers, 0)
 
   if customers <= 0 { return 0 }
-  behind = customers - 1
-  preferences = bakery.preferences
-  first_pays(bakery, shelf) * all_sequences(bakery, behind)
-    + odds_of(preferences, shelf, none) * takings(bakery, shelf, behind)
-    + odds_of(preferences, shelf, 0) * takings(bakery, one_fewer(shelf, 0), behind)
-    + odds_of(preferences, shelf, 1) * takings(bakery, one_fewer(shelf, 1), behind)
-    + odds_of(preferences, shelf, 2) * takings(bakery, one_fewer(shelf, 2), behind)
-    + odds_of(preferences, shelf, 3) * takings(bakery, one_fewer(shelf, 3), behind)
+  takings_led_by(bakery.preferences, bakery, shelf, customers - 1)
+}
+
+// The same, for the sequences in which one of `leaders` comes first and `behind` more follow.
+pub spec fn takings_led_by(
+  leaders: [Preference],
+  bakery: Bakery,
+  shelf: Shelf,
+  behind: Int,
+) -> Int {
+  decreases (behind, leaders.size + 1)
+
+  leader = leaders.last() else return 0
+  basket = basket_of(leader, shelf)
+  takings_led_by(leaders[..leaders.size - 1], bakery, shelf, behind)
+    + leader.odds * paid(bakery, basket) * all_sequences(bakery, behind)
+    + leader.odds * takings(bakery, without(shelf, basket), behind)
+}
+
+pub spec fn paid(bakery: Bakery, basket: Basket) -> Int {
+  priced(bakery, basket[0], basket[1], basket[2], basket[3])
 }
 
 // The cents that the next customer pays, times `all_odds`.
-pub spec fn first_pays(bakery: Bakery, shelf: Shelf) -> Int {
-  odds_of(bakery.preferences, shelf, 0) * bakery.price_cents(0)
-    + odds_of(bakery.preferences, shelf, 1) * bakery.price_cents(1)
-    + odds_of(bakery.preferences, shelf, 2) * bakery.price_cents(2)
-    + odds_of(bakery.preferences, shelf, 3) * bakery.price_cents(3)
+pub spec fn first_pays(bakery: Bakery, outcomes: [Outcome]) -> Int {
+  outcomes.sum(outcome => outcome.odds * paid(bakery, outcome.basket))
+}
+
+// The cents that those behind them pay, times `all_sequences` for the whole line.
+pub spec fn rest_pay(bakery: Bakery, shelf: Shelf, outcomes: [Outcome], behind: Int) -> Int {
+  outcomes.sum(outcome => outcome.odds * takings(bakery, without(shelf, outcome.basket), behind))
 }
 
 // The takings, added up over the crowds of at most `longest` customers as `over_crowds` does.
@@ -61,9 +75,4 @@ pub spec fn before_opening(bakery: Bakery, mix: Mix) -> Int {
     id => bakery.products[id].standing_order * bakery.products[id].price.units
       - mix[id] * bakery.products[id].tray_cost.units
   )
-}
-
-// The same products are in stock on both shelves.
-pub spec fn look_alike(a: Shelf, b: Shelf) -> Bool {
-  every id in 0..max_products { (a[id] > 0) == (b[id] > 0) }
 }

@@ -16,7 +16,7 @@ proof fn conversion_slips(cents: Int, scale: Scale) {
 proof fn product_slips(cents: Int, scale: Scale, blocks: Int) {
   require 0 <= cents <= Int.max_value(), 0 <= blocks <= 3_500_000_000_000_000_000
   require blocks * block <= cents * scale < (blocks + 1) * block
-  claim (F64(cents) * (F64(scale) / 1024.0) - F64(blocks)).abs() <= 3000.0
+  claim (F64(cents) * (F64(scale) / 4096.0) - F64(blocks)).abs() <= 3000.0
 }
 
 proof fn sum_slips(a: F64, b: F64, scale: Scale) {

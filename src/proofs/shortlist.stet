@@ -9,7 +9,7 @@ spec fn crowd_odds(bakery: Bakery) -> Int {
 // A shelf's exact takings, over the crowds of at most `longest` customers. Each of those crowds
 // brings its share of the table's slips.
 spec fn average_target(bakery: Bakery, shelf: Shelf, longest: Int) -> Target {
-  from_table = takings.slips_per_customer * longest * odds_up_to(bakery.crowds, longest)
+  from_table = takings.slips_per_customer(bakery) * longest * odds_up_to(bakery.crowds, longest)
   Target {
     cents: worth.crowd_takings(bakery, shelf, longest),
     slips: (from_table + 2 * longest * crowd_odds(bakery)) * all_sequences(bakery, longest),
@@ -96,7 +96,7 @@ proof fn adds_crowd(
   so_far = widened(bakery, opening, served)
   share = takings.target_of(bakery, opening, served + 1)
   worth.crowd_odds_grow(bakery.crowds, served + 1)
-  worth.ignores_surplus(bakery, kept, opening, served + 1)
+  worth.ignores_surplus(bakery, counter.most_taken(bakery.preferences), kept, opening, served + 1)
   prove is_near(estimate, scale, share)
   takings.target_fits(bakery, opening, served + 1)
   grains.stays_near(
@@ -115,17 +115,18 @@ proof fn average_is_close(bakery: Bakery, cents: F64, shelf: Shelf) {
   claim (
     grains.in_grains(cents, scale_of(bakery)) * all_mornings(bakery)
       - worth.crowd_takings(bakery, shelf, bakery.largest_crowd()) * scale_of(bakery)
-  ).abs() <= slips_per_customer * bakery.largest_crowd() * grains.slip * all_mornings(bakery)
+  ).abs()
+    <= slips_per_customer(bakery) * bakery.largest_crowd() * grains.slip * all_mornings(bakery)
 
   longest = bakery.largest_crowd()
   scale = scale_of(bakery)
   target = average_target(bakery, shelf, longest)
   prove odds_up_to(bakery.crowds, longest) == crowd_odds(bakery)
   worth.crowd_takings_are_limited(bakery, shelf, longest)
-  most = longest * bakery.highest_price_cents()
+  most = longest * bakery.highest_bill_cents()
   prove most * scale * target.weight <= grains.most_grains * target.weight
   prove target.cents * scale <= most * target.weight * scale
-  prove longest * target.weight <= 1_000_000_000 * target.weight
+  prove slips_per_customer(bakery) * longest * target.weight <= (1 << 45) * target.weight
 }
 
 proof fn bounds_decide(bakery: Bakery, a: Mix, of_a: Bounds, b: Mix, of_b: Bounds) {

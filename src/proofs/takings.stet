@@ -12,10 +12,6 @@ spec fn row_shelves(first: Shelf, size: Size) -> List<Shelf> {
   range_list(0, size).map(stock => stocked(first, stock))
 }
 
-spec fn empty_shelves(size: Size) -> List<Shelf> { range_list(0, size).map(_ => no_stock) }
-
-const no_stock: Shelf = [0; max_products]
-
 spec fn has_row(shelves: [Shelf], start: Int, size: Int, first: Shelf) -> Bool {
   0 <= start
     and start + size <= shelves.size
@@ -24,10 +20,10 @@ spec fn has_row(shelves: [Shelf], start: Int, size: Int, first: Shelf) -> Bool {
 
 spec fn is_linked(shelves: [Shelf], row: Row) -> Bool {
   has_row(shelves, row.start, row.size, row.first)
-    and row.in_stock == others_in_stock(row.first)
-    and every id in 1..max_products {
-      row.first[id] == 0
-        or has_row(shelves, row.after_sale[id - 1], row.size, one_fewer(row.first, id))
+    and row.after_sale.size == row.habits.sales.size
+    and every at, start in row.after_sale {
+      start <= row.start
+        and has_row(shelves, start, row.size, without(row.first, row.habits.sales[at]))
     }
 }
 
@@ -35,120 +31,167 @@ spec fn start_of_row(rows: [Row], shelves: [Shelf], at: Int) -> Int {
   if 0 <= at < rows.size { rows[at].start } else { shelves.size }
 }
 
-// The table is empty shelves, and then the rows, with no gaps.
-spec fn is_laid_out(rows: [Row], shelves: [Shelf]) -> Bool {
-  start_of_row(rows, shelves, 0) <= shelves.size
-    and (every cell in 0..start_of_row(rows, shelves, 0) { shelves[cell] == no_stock })
-    and every at, row in rows {
-      is_linked(shelves, row) and row.start + row.size == start_of_row(rows, shelves, at + 1)
-    }
+// The table is the rows, with no gaps.
+spec fn is_laid_out(bakery: Bakery, rows: [Row], shelves: [Shelf]) -> Bool {
+  start_of_row(rows, shelves, 0) == 0 and every at, row in rows {
+    is_linked(shelves, row)
+      and are_habits(bakery, row.first, row.habits)
+      and row.start + row.size == start_of_row(rows, shelves, at + 1)
+  }
 }
 
 spec fn all_found(spans: Map<Shelf, Span>, shelves: [Shelf]) -> Bool {
   every first, span in spans { has_row(shelves, span.start, span.size, first) }
 }
 
-proof fn adds_row(rows: [Row], spans: Map<Shelf, Span>, shelves: [Shelf], row: Row) {
-  require is_laid_out(rows, shelves), all_found(spans, shelves), row.start == shelves.size
-  require row.in_stock == others_in_stock(row.first)
-  require every id in 1..max_products {
-    row.first[id] == 0
-      or (spans.get(one_fewer(row.first, id)) is some(span)
-        and row.after_sale[id - 1] == span.start
-        and row.size <= span.size)
+proof fn adds_row(
+  bakery: Bakery,
+  rows: [Row],
+  before: Map<Shelf, Span>,
+  spans: Map<Shelf, Span>,
+  shelves: [Shelf],
+  row: Row,
+  seen: Shelf,
+) {
+  require is_laid_out(bakery, rows, shelves), all_found(before, shelves), row.start == shelves.size
+  require every first, span in spans {
+    before.get(first) == span
+      or (first == row.first and span == Span { start: row.start, size: row.size })
   }
 
-  claim is_laid_out(rows + [row], shelves + row_shelves(row.first, row.size))
+  require row.after_sale.size == row.habits.sales.size
+  require every at, sale in row.habits.sales {
+    spans.get(without(row.first, sale)) is some(span)
+      and row.after_sale[at] == span.start
+      and row.size <= span.size
+  }
+
+  require are_habits(bakery, seen, row.habits)
+  require look_alike(counter.most_taken(bakery.preferences), seen, row.first, 1)
+  claim is_laid_out(bakery, rows + [row], shelves + row_shelves(row.first, row.size))
   claim all_found(spans, shelves + row_shelves(row.first, row.size))
-  claim has_row(shelves + row_shelves(row.first, row.size), row.start, row.size, row.first)
+
+  longer = shelves + row_shelves(row.first, row.size)
+  habits_alike(bakery, seen, row.first, row.habits)
+  prove has_row(longer, row.start, row.size, row.first)
+  prove all_found(spans, longer)
+  prove is_linked(longer, row)
+  prove every earlier in rows { is_linked(longer, earlier) }
 }
 
 // ## What one customer does
 
-spec fn one_of_each(in_stock: Int) -> Shelf {
-  [
-    in_stock.floor_mod(2),
-    in_stock.floor_div(2).floor_mod(2),
-    in_stock.floor_div(4).floor_mod(2),
-    in_stock.floor_div(8).floor_mod(2),
-  ]
+spec fn chance_to(bakery: Bakery, outcome: Outcome) -> F64 {
+  chance_of(outcome.odds, all_odds(bakery.preferences))
 }
 
-spec fn chance_to(bakery: Bakery, shelf: Shelf, taken: ProductId?) -> F64 {
-  chance_of(odds_of(bakery.preferences, shelf, taken), all_odds(bakery.preferences))
-}
-
-spec fn is_visit(bakery: Bakery, shelf: Shelf, visit: Visit) -> Bool {
-  all_odds(bakery.preferences) <= Int.max_value()
-    and identical(visit.leaves, chance_to(bakery, shelf, none))
-    and (every id in 0..max_products { identical(visit.buys[id], chance_to(bakery, shelf, id)) })
-    and identical(visit.cents, pays_for(bakery, shelf, max_products))
-}
-
-// What the next customer pays for the first few products, as `visit` adds it up.
-spec fn pays_for(bakery: Bakery, shelf: Shelf, products: Int) -> F64 {
-  decreases products
-
-  if not (0 < products <= max_products) { return 0.0 }
-  last = products - 1
-  pays_for(bakery, shelf, last) + chance_to(bakery, shelf, last) * F64(bakery.price_cents(last))
-}
-
-spec fn are_visits(bakery: Bakery, visits: [Visit]) -> Bool {
-  visits.size == 1 << max_products
-    and every in_stock, visit in visits { is_visit(bakery, one_of_each(in_stock), visit) }
-}
-
-spec fn payment_target(bakery: Bakery, shelf: Shelf, products: Int) -> Target {
-  decreases products
-
-  if not (0 < products <= max_products) {
-    return Target { cents: 0, slips: 0, weight: all_odds(bakery.preferences) }
+spec fn are_steps(bakery: Bakery, outcomes: [Outcome], sales: [Basket], steps: [Step]) -> Bool {
+  steps.size == outcomes.size and every at, step in steps {
+    identical(step.chance, chance_to(bakery, outcomes[at]))
+      and step.first_items == outcomes[at].basket[0]
+      and sales.get(step.sale) == other_products(outcomes[at].basket)
   }
-
-  last = products - 1
-  payment_target(bakery, shelf, last).plus(odds_of(bakery.preferences, shelf, last), Target {
-    cents: bakery.price_cents(last),
-    slips: 1,
-    weight: 1,
-  })
 }
 
-proof fn payment_is_near(bakery: Bakery, shelf: Shelf, products: Int) {
-  require all_odds(bakery.preferences) <= Int.max_value()
-  decreases products
-  claim is_near(
-    pays_for(bakery, shelf, products),
-    scale_of(bakery),
-    payment_target(bakery, shelf, products),
-  )
-  claim payment_target(bakery, shelf, products).weight == all_odds(bakery.preferences)
+spec fn is_visit(bakery: Bakery, shelf: Shelf, sales: [Basket], visit: Visit) -> Bool {
+  all_odds(bakery.preferences) <= Int.max_value()
+    and are_outcomes(bakery.preferences, shelf, visit.outcomes)
+    and visit.outcomes.size <= most_outcomes(bakery)
+    and are_steps(bakery, visit.outcomes, sales, visit.steps)
+    and identical(visit.cents, pays_for(bakery, visit.outcomes))
+}
+
+// What the next customer pays, as `visit` adds it up.
+spec fn pays_for(bakery: Bakery, outcomes: [Outcome]) -> F64 {
+  last = outcomes.last() else return 0.0
+  pays_for(bakery, outcomes[..outcomes.size - 1])
+    + chance_to(bakery, last) * F64(bill_of(bakery, last.basket))
+}
+
+spec fn are_habits(bakery: Bakery, first: Shelf, habits: Habits) -> Bool {
+  opaque
+  habits.visits.size == counter.most_taken(bakery.preferences)[0] + 1
+    and every stock, visit in habits.visits {
+      is_visit(bakery, stocked(first, stock), habits.sales, visit)
+    }
+}
+
+proof fn visits_alike(bakery: Bakery, a: Shelf, b: Shelf, sales: [Basket], visit: Visit) {
+  require look_alike(counter.most_taken(bakery.preferences), a, b, 1)
+  require is_visit(bakery, a, sales, visit)
+  claim is_visit(bakery, b, sales, visit)
+
+  counter.same_baskets(bakery.preferences, counter.most_taken(bakery.preferences), a, b)
+}
+
+proof fn habits_alike(bakery: Bakery, a: Shelf, b: Shelf, habits: Habits) {
+  require look_alike(counter.most_taken(bakery.preferences), a, b, 1)
+  require are_habits(bakery, a, habits)
+  claim are_habits(bakery, b, habits)
+
+  prove every stock, visit in habits.visits {
+    is_visit(bakery, stocked(b, stock), habits.sales, visit)
+  } by {
+    visits_alike(bakery, stocked(a, stock), stocked(b, stock), habits.sales, visit)
+  }
+}
+
+// Each of these outcomes has odds that a float can hold, and a bill that the scale can measure.
+spec fn are_measurable(bakery: Bakery, outcomes: [Outcome]) -> Bool {
+  all_odds(bakery.preferences) <= Int.max_value() and every outcome in outcomes {
+    0 <= outcome.odds <= all_odds(bakery.preferences)
+      and 0 <= worth.paid(bakery, outcome.basket) <= bakery.highest_bill_cents()
+  }
+}
+
+proof fn visit_is_measurable(bakery: Bakery, shelf: Shelf, sales: [Basket], visit: Visit) {
+  require is_visit(bakery, shelf, sales, visit)
+  claim are_measurable(bakery, visit.outcomes)
+  claim visit.outcomes.sum(outcome => outcome.odds) == all_odds(bakery.preferences)
+
+  worth.odds_add_up(bakery.preferences, shelf, visit.outcomes)
+  prove every preference in bakery.preferences {
+    0 <= worth.paid(bakery, counter.basket_of(preference, shelf)) <= bakery.highest_bill_cents()
+  } by {
+    worth.bill_is_limited(bakery, preference, shelf)
+  }
+}
+
+spec fn payment_target(bakery: Bakery, outcomes: [Outcome]) -> Target {
+  weight = all_odds(bakery.preferences)
+  Target {
+    cents: worth.first_pays(bakery, outcomes),
+    slips: outcomes.sum(outcome => outcome.odds) + 2 * outcomes.size * weight,
+    weight,
+  }
+}
+
+proof fn payment_is_near(bakery: Bakery, outcomes: [Outcome]) {
+  require are_measurable(bakery, outcomes)
+  claim is_near(pays_for(bakery, outcomes), scale_of(bakery), payment_target(bakery, outcomes))
 
   scale = scale_of(bakery)
-  if 0 < products <= max_products {
-    last = products - 1
-    price = bakery.price_cents(last)
-    payment_is_near(bakery, shelf, last)
-    grains.whole_is_near(price, scale)
+  if outcomes.last() is some(last) {
+    others = outcomes[..outcomes.size - 1]
+    bill = bill_of(bakery, last.basket)
+    of_bill = Target { cents: bill, slips: 1, weight: 1 }
+    payment_is_near(bakery, others)
+    grains.whole_is_near(bill, scale)
+    prove bill * scale <= (bakery.largest_crowd() + 1) * bakery.highest_bill_cents() * scale
     grains.adds_share(
-      pays_for(bakery, shelf, last),
-      payment_target(bakery, shelf, last),
-      odds_of(bakery.preferences, shelf, last),
+      pays_for(bakery, others),
+      payment_target(bakery, others),
+      last.odds,
       all_odds(bakery.preferences),
-      F64(price),
-      Target { cents: price, slips: 1, weight: 1 },
+      F64(bill),
+      of_bill,
       scale,
     )
+    prove payment_target(bakery, others).plus(last.odds, of_bill)
+      == payment_target(bakery, outcomes)
   } else {
-    grains.zero_is_near(scale, payment_target(bakery, shelf, products))
+    grains.zero_is_near(scale, payment_target(bakery, outcomes))
   }
-}
-
-proof fn visits_alike(bakery: Bakery, a: Shelf, b: Shelf, visit: Visit) {
-  require worth.look_alike(a, b), is_visit(bakery, a, visit)
-  claim is_visit(bakery, b, visit)
-
-  worth.same_odds(bakery.preferences, a, b)
 }
 
 // ## How the estimates follow
@@ -173,32 +216,6 @@ proof fn starts_at_zero(bakery: Bakery) {
   }
 }
 
-proof fn nothing_sells(bakery: Bakery, customers: Int) {
-  decreases customers
-  claim worth.takings(bakery, no_stock, customers) == 0
-
-  worth.odds_add_up(bakery.preferences, no_stock)
-  if customers > 0 { nothing_sells(bakery, customers - 1) }
-}
-
-// The empty shelves are never updated, and needn't be.
-proof fn zeros_stay(bakery: Bakery, customers: Count) {
-  claim every cents: F64 {
-    if is_estimate(bakery, cents, no_stock, customers) {
-      is_estimate(bakery, cents, no_stock, customers + 1)
-    }
-  } by {
-    nothing_sells(bakery, customers)
-    grains.stays_near(
-      cents,
-      scale_of(bakery),
-      target_of(bakery, no_stock, customers),
-      all_odds(bakery.preferences),
-      target_of(bakery, no_stock, customers + 1),
-    )
-  }
-}
-
 pub proof fn target_fits(bakery: Bakery, shelf: Shelf, customers: Count) {
   require customers <= bakery.largest_crowd()
   claim target_of(bakery, shelf, customers).fits(scale_of(bakery))
@@ -206,267 +223,210 @@ pub proof fn target_fits(bakery: Bakery, shelf: Shelf, customers: Count) {
   worth.takings_are_limited(bakery, shelf, customers)
   scale = scale_of(bakery)
   weight = all_sequences(bakery, customers)
-  most = customers * bakery.highest_price_cents()
-  prove most * scale <= (bakery.largest_crowd() + 1) * bakery.highest_price_cents() * scale
+  most = customers * bakery.highest_bill_cents()
+  prove most * scale <= (bakery.largest_crowd() + 1) * bakery.highest_bill_cents() * scale
   prove most * scale * weight <= grains.most_grains * weight
   prove worth.takings(bakery, shelf, customers) * scale <= most * weight * scale
-  prove customers * weight <= 1_000_000_000 * weight
+  prove slips_per_customer(bakery) * customers * weight <= (1 << 45) * weight
 }
 
-// One term of `Visit.worth`, which reads the estimate for `rest`.
-proof fn adds_outcome(
+// What the next customer pays, and what those behind them pay after the first few outcomes.
+spec fn partial_target(
   bakery: Bakery,
-  customers: Count,
   shelf: Shelf,
-  taken: ProductId?,
-  total: F64,
-  of_total: Target,
-  cents: F64,
-  rest: Shelf,
-) {
-  require customers <= bakery.largest_crowd(), all_odds(bakery.preferences) <= Int.max_value()
-  require is_near(total, scale_of(bakery), of_total),
-    of_total.weight == all_sequences(bakery, customers + 1)
-  require is_estimate(bakery, cents, rest, customers)
-  claim is_near(
-    total + chance_to(bakery, shelf, taken) * cents,
-    scale_of(bakery),
-    of_total.plus(odds_of(bakery.preferences, shelf, taken), target_of(bakery, rest, customers)),
-  )
-
-  target_fits(bakery, rest, customers)
-  grains.adds_share(
-    total,
-    of_total,
-    odds_of(bakery.preferences, shelf, taken),
-    all_odds(bakery.preferences),
-    cents,
-    target_of(bakery, rest, customers),
-    scale_of(bakery),
-  )
-}
-
-// The estimates that `Visit.worth` reads for one shelf, and the shelves that its sales leave.
-spec data Sources {
-  shelf: Shelf,
-  unchanged: F64,
-  after_sale: [F64; max_products],
-  rests: [Shelf; max_products],
-}
-
-// Where a product is out of stock, the estimate of any shelf can stand in for its sale.
-spec fn Sources.are_right(self, bakery: Bakery, customers: Int) -> Bool {
-  is_estimate(bakery, @unchanged, @shelf, customers) and every id in 0..max_products {
-    is_estimate(bakery, @after_sale[id], @rests[id], customers)
-      and (@shelf[id] == 0 or @rests[id] == one_fewer(@shelf, id))
-  }
-}
-
-// `Visit.worth`, as far as the first few products, and the exact amount that it stands for.
-spec fn Sources.sum(self, visit: Visit, products: Int) -> F64 {
-  decreases products
-
-  if not (0 < products <= max_products) { return visit.cents + visit.leaves * @unchanged }
-  @sum(visit, products - 1) + visit.buys[products - 1] * @after_sale[products - 1]
-}
-
-spec fn Sources.target(self, bakery: Bakery, customers: Int, products: Int) -> Target {
-  decreases products
-
-  if not (0 < products <= max_products) {
-    return first_target(bakery, @shelf, customers)
-      .plus(odds_of(bakery.preferences, @shelf, none), target_of(bakery, @shelf, customers))
-  }
-
-  last = products - 1
-  @target(bakery, customers, last)
-    .plus(odds_of(bakery.preferences, @shelf, last), target_of(bakery, @rests[last], customers))
-}
-
-// What the next customer pays, over the same denominator as what those behind them do.
-spec fn first_target(bakery: Bakery, shelf: Shelf, behind: Int) -> Target {
-  weight = all_odds(bakery.preferences) * all_sequences(bakery, behind)
+  outcomes: [Outcome],
+  done: Int,
+  behind: Int,
+) -> Target {
+  taken = outcomes.first_items(max(done, 0))
+  payment = payment_target(bakery, outcomes)
+  whole = all_sequences(bakery, behind)
   Target {
-    cents: worth.first_pays(bakery, shelf) * all_sequences(bakery, behind),
-    slips: 9 * weight,
-    weight,
+    cents: payment.cents * whole + worth.rest_pay(bakery, shelf, taken, behind),
+    slips: payment.slips * whole
+      + taken.sum(outcome => outcome.odds) * slips_per_customer(bakery) * behind * whole
+      + 2 * done * payment.weight * whole,
+    weight: payment.weight * whole,
   }
 }
 
-proof fn first_is_near(bakery: Bakery, shelf: Shelf, behind: Count, visit: Visit) {
-  require is_visit(bakery, shelf, visit)
-  claim is_near(visit.cents, scale_of(bakery), first_target(bakery, shelf, behind))
-
-  payment_is_near(bakery, shelf, max_products)
-  payment = payment_target(bakery, shelf, max_products)
-  prove payment.cents == worth.first_pays(bakery, shelf)
-      and payment.slips <= 9 * payment.weight by {
-    unfold payment_target(bakery, shelf, max_products) 5
-  }
-
-  factor = all_sequences(bakery, behind)
-  grains.stays_near(
-    visit.cents,
-    scale_of(bakery),
-    payment,
-    factor,
-    first_target(bakery, shelf, behind),
-  )
+// What `update_shelves` has added up for one shelf after these steps.
+spec fn with_steps(cents: [F64], row: Row, paid: F64, steps: [Step], stock: Int) -> F64 {
+  last = steps.last() else return paid
+  with_steps(cents, row, paid, steps[..steps.size - 1], stock)
+    + last.chance * source(cents, row, last, stock)
 }
 
-proof fn sum_is_near(
-  bakery: Bakery,
-  customers: Count,
-  sources: Sources,
-  visit: Visit,
-  products: Int,
-) {
-  require customers <= bakery.largest_crowd(),
-    is_visit(bakery, sources.shelf, visit),
-    sources.are_right(bakery, customers)
-  decreases products
-  claim is_near(
-    sources.sum(visit, products),
-    scale_of(bakery),
-    sources.target(bakery, customers, products),
-  )
-  claim sources.target(bakery, customers, products).weight == all_sequences(bakery, customers + 1)
-
-  shelf = sources.shelf
-  if 0 < products <= max_products {
-    last = products - 1
-    sum_is_near(bakery, customers, sources, visit, last)
-    adds_outcome(
-      bakery,
-      customers,
-      shelf,
-      last,
-      sources.sum(visit, last),
-      sources.target(bakery, customers, last),
-      sources.after_sale[last],
-      sources.rests[last],
-    )
-  } else {
-    first_is_near(bakery, shelf, customers, visit)
-    adds_outcome(
-      bakery,
-      customers,
-      shelf,
-      none,
-      visit.cents,
-      first_target(bakery, shelf, customers),
-      sources.unchanged,
-      shelf,
-    )
-  }
+// The worth of the shelf that a step leaves.
+spec fn source(cents: [F64], row: Row, step: Step, stock: Int) -> F64 {
+  start = row.after_sale.get(step.sale) else return 0.0
+  cell = start + stock - step.first_items
+  if 0 <= cell < cents.size { cents[cell] } else { 0.0 }
 }
 
-proof fn target_is_takings(bakery: Bakery, customers: Count, sources: Sources) {
-  require every id in 0..max_products {
-    sources.shelf[id] == 0 or sources.rests[id] == one_fewer(sources.shelf, id)
+spec fn visit_at(row: Row, stock: Int) -> Visit {
+  visits = row.habits.visits
+  if stock < 0 or visits.is_empty() {
+    return Visit { cents: 0.0, steps: [], outcomes: proof_only([]) }
   }
 
-  claim sources.target(bakery, customers, max_products)
-    == target_of(bakery, sources.shelf, customers + 1)
-
-  worth.odds_add_up(bakery.preferences, sources.shelf)
-  prove every id in 0..max_products {
-    odds_of(bakery.preferences, sources.shelf, id)
-        * worth.takings(bakery, sources.rests[id], customers)
-      == odds_of(bakery.preferences, sources.shelf, id)
-        * worth.takings(bakery, one_fewer(sources.shelf, id), customers)
-  }
-}
-
-proof fn worth_is_estimate(bakery: Bakery, customers: Count, sources: Sources, visit: Visit) {
-  require customers <= bakery.largest_crowd(),
-    is_visit(bakery, sources.shelf, visit),
-    sources.are_right(bakery, customers)
-  claim is_estimate(
-    bakery,
-    visit.worth(sources.unchanged, sources.after_sale),
-    sources.shelf,
-    customers + 1,
-  )
-
-  sum_is_near(bakery, customers, sources, visit, max_products)
-  target_is_takings(bakery, customers, sources)
+  visits[min(stock, visits.size - 1)]
 }
 
 // What `update_row` makes of one of a row's cells.
-spec fn updated(rest: [F64], earlier: [F64], row: Row, visits: [Visit], at: Int) -> F64 {
-  visit = visits.get(row.in_stock + Int(at > 0)) else return 0.0
-  visit.worth(cell(rest, at), [
-    cell(rest, at - 1),
-    cell(earlier, row.after_sale[0] + at),
-    cell(earlier, row.after_sale[1] + at),
-    cell(earlier, row.after_sale[2] + at),
-  ])
+spec fn updated(cents: [F64], row: Row, stock: Int) -> F64 {
+  with_steps(cents, row, visit_at(row, stock).cents, visit_at(row, stock).steps, stock)
 }
 
-spec fn cell(cents: [F64], at: Int) -> F64 {
-  if 0 <= at < cents.size { cents[at] } else { 0.0 }
+// No shelf reads a cell that comes after its own.
+spec fn reads_downward(row: Row) -> Bool {
+  every start in row.after_sale { start <= row.start }
 }
 
-spec fn is_updated(rest: [F64], earlier: [F64], row: Row, visits: [Visit], after: [F64]) -> Bool {
-  after.size == rest.size
-    and row.size <= rest.size
-    and (every start in row.after_sale { start + row.size <= earlier.size })
-    and every at, cents in after {
-      identical(
-        cents,
-        if at < row.size { updated(rest, earlier, row, visits, at) } else { rest[at] },
+// The row's cells from this stock up have been updated, and no others.
+spec fn is_updated(before: [F64], row: Row, stock: Int, after: [F64]) -> Bool {
+  after.size == before.size and every cell, cents in after {
+    identical(
+      cents,
+      if row.start + stock <= cell < row.start + row.size {
+        updated(before, row, cell - row.start)
+      } else {
+        before[cell]
+      },
+    )
+  }
+}
+
+// Each step reads an estimate for the shelf that its outcome leaves.
+spec fn reads_estimates(
+  bakery: Bakery,
+  customers: Int,
+  cents: [F64],
+  row: Row,
+  visit: Visit,
+  stock: Int,
+) -> Bool {
+  visit.steps.size == visit.outcomes.size and every at, step in visit.steps {
+    identical(step.chance, chance_to(bakery, visit.outcomes[at]))
+      and is_estimate(
+        bakery,
+        source(cents, row, step, stock),
+        without(stocked(row.first, stock), visit.outcomes[at].basket),
+        customers,
       )
-    }
+  }
+}
+
+proof fn steps_are_near(
+  bakery: Bakery,
+  customers: Count,
+  cents: [F64],
+  row: Row,
+  visit: Visit,
+  stock: Int,
+  done: Int,
+) {
+  require customers <= bakery.largest_crowd(), 0 <= done <= visit.steps.size
+  require are_measurable(bakery, visit.outcomes),
+    identical(visit.cents, pays_for(bakery, visit.outcomes))
+  require reads_estimates(bakery, customers, cents, row, visit, stock)
+  decreases done
+  claim is_near(
+    with_steps(cents, row, visit.cents, visit.steps[..done], stock),
+    scale_of(bakery),
+    partial_target(bakery, stocked(row.first, stock), visit.outcomes, done, customers),
+  )
+
+  shelf = stocked(row.first, stock)
+  if done > 0 {
+    last = visit.outcomes[done - 1]
+    rest = without(shelf, last.basket)
+    so_far = partial_target(bakery, shelf, visit.outcomes, done - 1, customers)
+    steps_are_near(bakery, customers, cents, row, visit, stock, done - 1)
+    target_fits(bakery, rest, customers)
+    grains.adds_share(
+      with_steps(cents, row, visit.cents, visit.steps[..done - 1], stock),
+      so_far,
+      last.odds,
+      all_odds(bakery.preferences),
+      source(cents, row, visit.steps[done - 1], stock),
+      target_of(bakery, rest, customers),
+      scale_of(bakery),
+    )
+    prove so_far.plus(last.odds, target_of(bakery, rest, customers))
+      == partial_target(bakery, shelf, visit.outcomes, done, customers)
+  } else {
+    payment_is_near(bakery, visit.outcomes)
+    grains.stays_near(
+      visit.cents,
+      scale_of(bakery),
+      payment_target(bakery, visit.outcomes),
+      all_sequences(bakery, customers),
+      partial_target(bakery, shelf, visit.outcomes, 0, customers),
+    )
+  }
+}
+
+proof fn target_is_takings(bakery: Bakery, customers: Count, shelf: Shelf, outcomes: [Outcome]) {
+  require are_outcomes(bakery.preferences, shelf, outcomes), outcomes.size <= most_outcomes(bakery)
+  claim partial_target(bakery, shelf, outcomes, outcomes.size, customers)
+    .is_within(target_of(bakery, shelf, customers + 1))
+
+  worth.odds_add_up(bakery.preferences, shelf, outcomes)
+  worth.takings_by_outcome(bakery, shelf, outcomes, customers)
+  weight = all_sequences(bakery, customers + 1)
+  prove weight == all_odds(bakery.preferences) * all_sequences(bakery, customers)
+  prove (4 * outcomes.size + 1) * weight <= slips_per_customer(bakery) * weight
+}
+
+proof fn finds_sources(
+  bakery: Bakery,
+  customers: Count,
+  shelves: [Shelf],
+  row: Row,
+  before: [F64],
+  stock: Size,
+  visit: Visit,
+) {
+  require is_linked(shelves, row), stock < row.size
+  require is_visit(bakery, stocked(row.first, stock), row.habits.sales, visit)
+  require all_estimated(bakery, before, shelves, 0, row.start + row.size, customers)
+  claim reads_estimates(bakery, customers, before, row, visit, stock)
+
+  prove every outcome in visit.outcomes { outcome.basket[0] <= stock }
+  prove every at, step in visit.steps {
+    shelves[row.after_sale[step.sale] + stock - step.first_items]
+      == without(stocked(row.first, stock), visit.outcomes[at].basket)
+  }
 }
 
 proof fn cell_is_estimated(
   bakery: Bakery,
   customers: Count,
   shelves: [Shelf],
-  visits: [Visit],
   row: Row,
   before: [F64],
-  at: Size,
+  stock: Size,
 ) {
-  require customers <= bakery.largest_crowd(),
-    is_linked(shelves, row),
-    are_visits(bakery, visits),
-    at < row.size
+  require customers <= bakery.largest_crowd(), stock < row.size
+  require is_linked(shelves, row), are_habits(bakery, row.first, row.habits)
   require all_estimated(bakery, before, shelves, 0, row.start + row.size, customers)
-  require every start in row.after_sale { start + row.size <= row.start }
-  claim is_estimate(
-    bakery,
-    updated(before[row.start..], before[..row.start], row, visits, at),
-    shelves[row.start + at],
-    customers + 1,
-  )
+  claim is_estimate(bakery, updated(before, row, stock), shelves[row.start + stock], customers + 1)
 
-  shelf = shelves[row.start + at]
-  in_stock = row.in_stock + Int(at > 0)
-  prove shelf == stocked(row.first, at)
-  visits_alike(bakery, one_of_each(in_stock), shelf, visits[in_stock])
-
-  nothing_sells(bakery, customers)
-  grains.zero_is_near(scale_of(bakery), target_of(bakery, no_stock, customers))
-  prove is_estimate(bakery, 0.0, no_stock, customers)
-  rests = [
-    if at > 0 { shelves[row.start + at - 1] } else { no_stock },
-    shelves[row.after_sale[0] + at],
-    shelves[row.after_sale[1] + at],
-    shelves[row.after_sale[2] + at],
-  ]
-  after_sale = [
-    if at > 0 { before[row.start + at - 1] } else { 0.0 },
-    before[row.after_sale[0] + at],
-    before[row.after_sale[1] + at],
-    before[row.after_sale[2] + at],
-  ]
-  worth_is_estimate(
-    bakery,
-    customers,
-    Sources { shelf, unchanged: before[row.start + at], after_sale, rests },
-    visits[in_stock],
+  shelf = stocked(row.first, stock)
+  visit = visit_at(row, stock)
+  seen = stocked(row.first, min(stock, row.habits.visits.size - 1))
+  visits_alike(bakery, seen, shelf, row.habits.sales, visit)
+  visit_is_measurable(bakery, shelf, row.habits.sales, visit)
+  finds_sources(bakery, customers, shelves, row, before, stock, visit)
+  steps_are_near(bakery, customers, before, row, visit, stock, visit.steps.size)
+  target_is_takings(bakery, customers, shelf, visit.outcomes)
+  grains.stays_near(
+    updated(before, row, stock),
+    scale_of(bakery),
+    partial_target(bakery, shelf, visit.outcomes, visit.outcomes.size, customers),
+    1,
+    target_of(bakery, shelf, customers + 1),
   )
 }
 
@@ -474,20 +434,19 @@ proof fn row_is_estimated(
   bakery: Bakery,
   customers: Count,
   shelves: [Shelf],
-  visits: [Visit],
   row: Row,
   before: [F64],
   after: [F64],
 ) {
-  require customers <= bakery.largest_crowd(), is_linked(shelves, row), are_visits(bakery, visits)
-  require all_estimated(bakery, before, shelves, 0, row.start + row.size, customers),
-    after.size == before.size
-  require is_updated(before[row.start..], before[..row.start], row, visits, after[row.start..])
+  require customers <= bakery.largest_crowd()
+  require is_linked(shelves, row), are_habits(bakery, row.first, row.habits)
+  require all_estimated(bakery, before, shelves, 0, row.start + row.size, customers)
+  require is_updated(before, row, 0, after)
   claim all_estimated(bakery, after, shelves, row.start, row.start + row.size, customers + 1)
 
   prove every at in row.start..row.start + row.size {
     is_estimate(bakery, after[at], shelves[at], customers + 1)
   } by {
-    cell_is_estimated(bakery, customers, shelves, visits, row, before, at - row.start)
+    cell_is_estimated(bakery, customers, shelves, row, before, at - row.start)
   }
 }

@@ -1,69 +1,121 @@
 part of worth
 
-// Everyone either leaves or takes something that's there.
-pub proof fn odds_add_up(preferences: [Preference], shelf: Shelf) {
-  claim all_odds(preferences)
-    == odds_of(preferences, shelf, none)
-      + odds_of(preferences, shelf, 0)
-      + odds_of(preferences, shelf, 1)
-      + odds_of(preferences, shelf, 2)
-      + odds_of(preferences, shelf, 3)
-  claim every id in 0..max_products { shelf[id] > 0 or odds_of(preferences, shelf, id) == 0 }
+// The takings can be added up over what the first customer does.
+pub proof fn takings_by_outcome(bakery: Bakery, shelf: Shelf, outcomes: [Outcome], behind: Count) {
+  require counter.are_outcomes(bakery.preferences, shelf, outcomes)
+  claim takings(bakery, shelf, behind + 1)
+    == first_pays(bakery, outcomes) * all_sequences(bakery, behind)
+      + rest_pay(bakery, shelf, outcomes, behind)
 
-  if preferences.size > 0 { odds_add_up(preferences[..preferences.size - 1], shelf) }
+  preferences = bakery.preferences
+  counter.by_outcome(preferences, shelf, outcomes, basket => paid(bakery, basket))
+  counter.by_outcome(
+    preferences,
+    shelf,
+    outcomes,
+    basket => takings(bakery, without(shelf, basket), behind),
+  )
+  takings_by_leader(preferences, bakery, shelf, behind)
 }
 
-pub proof fn same_odds(preferences: [Preference], a: Shelf, b: Shelf) {
-  require look_alike(a, b)
-  claim odds_of(preferences, a, none) == odds_of(preferences, b, none)
-  claim every id in 0..max_products { odds_of(preferences, a, id) == odds_of(preferences, b, id) }
+proof fn takings_by_leader(leaders: [Preference], bakery: Bakery, shelf: Shelf, behind: Count) {
+  claim takings_led_by(leaders, bakery, shelf, behind)
+    == leaders.sum(each => each.odds * paid(bakery, basket_of(each, shelf))) * all_sequences(
+      bakery, behind,
+    )
+      + leaders.sum(
+        each => each.odds * takings(bakery, without(shelf, basket_of(each, shelf)), behind)
+      )
 
-  if preferences.size > 0 { same_odds(preferences[..preferences.size - 1], a, b) }
-}
-
-// Stock that these customers could never reach changes no takings.
-pub proof fn ignores_surplus(bakery: Bakery, a: Shelf, b: Shelf, customers: Int) {
-  require every id in 0..max_products { a[id] == b[id] or min(a[id], b[id]) >= customers }
-  decreases customers
-  claim takings(bakery, a, customers) == takings(bakery, b, customers)
-
-  if customers > 0 {
-    same_odds(bakery.preferences, a, b)
-    ignores_surplus(bakery, a, b, customers - 1)
-    ignores_surplus(bakery, one_fewer(a, 0), one_fewer(b, 0), customers - 1)
-    ignores_surplus(bakery, one_fewer(a, 1), one_fewer(b, 1), customers - 1)
-    ignores_surplus(bakery, one_fewer(a, 2), one_fewer(b, 2), customers - 1)
-    ignores_surplus(bakery, one_fewer(a, 3), one_fewer(b, 3), customers - 1)
+  if leaders.size > 0 {
+    takings_by_leader(leaders[..leaders.size - 1], bakery, shelf, behind)
   }
 }
 
-// Nobody pays more than the highest price.
-pub proof fn takings_are_limited(bakery: Bakery, shelf: Shelf, customers: Count) {
-  decreases customers
-  claim 0
-    <= takings(bakery, shelf, customers)
-    <= customers * bakery.highest_price_cents() * all_sequences(bakery, customers)
+// Everyone does just one thing.
+pub proof fn odds_add_up(preferences: [Preference], shelf: Shelf, outcomes: [Outcome]) {
+  require counter.are_outcomes(preferences, shelf, outcomes)
+  claim outcomes.sum(outcome => outcome.odds) == all_odds(preferences)
+  claim every outcome in outcomes { outcome.odds <= all_odds(preferences) }
+
+  counter.by_outcome(preferences, shelf, outcomes, _ => 1)
+}
+
+// Stock that these customers could never reach changes no takings.
+pub proof fn ignores_surplus(bakery: Bakery, most: Basket, a: Shelf, b: Shelf, customers: Int) {
+  require counter.are_within(bakery.preferences, most), look_alike(most, a, b, customers)
+  decreases (customers, 0)
+  claim takings(bakery, a, customers) == takings(bakery, b, customers)
 
   if customers > 0 {
-    behind = customers - 1
-    highest = bakery.highest_price_cents()
-    whole = all_sequences(bakery, behind)
-    most = behind * highest * whole
-    odds_add_up(bakery.preferences, shelf)
-    takings_are_limited(bakery, shelf, behind)
-    prove 0
-      <= odds_of(bakery.preferences, shelf, none) * takings(bakery, shelf, behind)
-      <= odds_of(bakery.preferences, shelf, none) * most
-    prove every id in 0..max_products {
-      0
-        <= odds_of(bakery.preferences, shelf, id) * takings(bakery, one_fewer(shelf, id), behind)
-        <= odds_of(bakery.preferences, shelf, id) * most
-    } by {
-      takings_are_limited(bakery, one_fewer(shelf, id), behind)
-    }
+    leaders_ignore_surplus(bakery.preferences, bakery, most, a, b, customers - 1)
+  }
+}
 
-    prove 0 <= first_pays(bakery, shelf) <= highest * all_odds(bakery.preferences)
-    prove 0 <= first_pays(bakery, shelf) * whole <= highest * all_odds(bakery.preferences) * whole
+proof fn leaders_ignore_surplus(
+  leaders: [Preference],
+  bakery: Bakery,
+  most: Basket,
+  a: Shelf,
+  b: Shelf,
+  behind: Int,
+) {
+  require counter.are_within(bakery.preferences, most), counter.are_within(leaders, most)
+  require behind >= 0, look_alike(most, a, b, behind + 1)
+  decreases (behind, leaders.size + 1)
+  claim takings_led_by(leaders, bakery, a, behind) == takings_led_by(leaders, bakery, b, behind)
+
+  if leaders.last() is some(leader) {
+    leaders_ignore_surplus(leaders[..leaders.size - 1], bakery, most, a, b, behind)
+    counter.same_baskets(leaders, most, a, b)
+    basket = basket_of(leader, a)
+    prove every id in 0..max_products { basket[id] <= most[id] }
+    ignores_surplus(bakery, most, without(a, basket), without(b, basket), behind)
+  }
+}
+
+pub proof fn bill_is_limited(bakery: Bakery, preference: Preference, shelf: Shelf) {
+  require bakery.preferences.has(preference)
+  claim 0 <= paid(bakery, basket_of(preference, shelf)) <= bakery.highest_bill_cents()
+
+  basket = basket_of(preference, shelf)
+  counter.basket_is_limited(preference, shelf, bakery.largest_quantity())
+  prove paid(bakery, basket)
+    <= (basket[0] + basket[1] + basket[2] + basket[3]) * bakery.highest_price_cents()
+}
+
+// Nobody pays more than the highest bill.
+pub proof fn takings_are_limited(bakery: Bakery, shelf: Shelf, customers: Count) {
+  decreases (customers, 0)
+  claim 0
+    <= takings(bakery, shelf, customers)
+    <= customers * bakery.highest_bill_cents() * all_sequences(bakery, customers)
+
+  if customers > 0 {
+    leaders_are_limited(bakery.preferences, bakery, shelf, customers - 1)
+  }
+}
+
+proof fn leaders_are_limited(leaders: [Preference], bakery: Bakery, shelf: Shelf, behind: Count) {
+  require every leader in leaders { bakery.preferences.has(leader) }
+  decreases (behind, leaders.size + 1)
+  claim 0
+    <= takings_led_by(leaders, bakery, shelf, behind)
+    <= all_odds(leaders) * (behind + 1) * bakery.highest_bill_cents()
+      * all_sequences(bakery, behind)
+
+  if leaders.last() is some(leader) {
+    leaders_are_limited(leaders[..leaders.size - 1], bakery, shelf, behind)
+    basket = basket_of(leader, shelf)
+    bill_is_limited(bakery, leader, shelf)
+    takings_are_limited(bakery, without(shelf, basket), behind)
+
+    highest = bakery.highest_bill_cents()
+    whole = all_sequences(bakery, behind)
+    prove 0 <= leader.odds * paid(bakery, basket) * whole <= leader.odds * highest * whole
+    prove 0
+      <= leader.odds * takings(bakery, without(shelf, basket), behind)
+      <= leader.odds * behind * highest * whole
   }
 }
 
@@ -99,43 +151,42 @@ spec fn crowd_unsold(bakery: Bakery, shelf: Shelf, longest: Int) -> Int {
   )
 }
 
-proof fn unsold_by_outcome(bakery: Bakery, shelf: Shelf, behind: Count) {
-  claim unsold(bakery, shelf, behind + 1)
-    == odds_of(bakery.preferences, shelf, none) * unsold(bakery, shelf, behind)
-      + odds_of(bakery.preferences, shelf, 0) * unsold(bakery, one_fewer(shelf, 0), behind)
-      + odds_of(bakery.preferences, shelf, 1) * unsold(bakery, one_fewer(shelf, 1), behind)
-      + odds_of(bakery.preferences, shelf, 2) * unsold(bakery, one_fewer(shelf, 2), behind)
-      + odds_of(bakery.preferences, shelf, 3) * unsold(bakery, one_fewer(shelf, 3), behind)
-
-  shelves.first_outcomes(bakery.preferences, shelf, behind, :left_over(0))
-  shelves.first_outcomes(bakery.preferences, shelf, behind, :left_over(1))
-  shelves.first_outcomes(bakery.preferences, shelf, behind, :left_over(2))
-  shelves.first_outcomes(bakery.preferences, shelf, behind, :left_over(3))
+spec fn unsold_led_by(leaders: [Preference], bakery: Bakery, shelf: Shelf, behind: Int) -> Int {
+  priced(
+    bakery,
+    led_by(leaders, bakery.preferences, shelf, behind, :left_over(0)),
+    led_by(leaders, bakery.preferences, shelf, behind, :left_over(1)),
+    led_by(leaders, bakery.preferences, shelf, behind, :left_over(2)),
+    led_by(leaders, bakery.preferences, shelf, behind, :left_over(3)),
+  )
 }
 
 // Whatever isn't left over was paid for.
 proof fn takings_are_the_rest(bakery: Bakery, shelf: Shelf, customers: Count) {
-  decreases customers
+  decreases (customers, 0)
   claim takings(bakery, shelf, customers) + unsold(bakery, shelf, customers)
     == full_price(bakery, shelf) * all_sequences(bakery, customers)
 
   if customers > 0 {
-    behind = customers - 1
-    odds_add_up(bakery.preferences, shelf)
-    unsold_by_outcome(bakery, shelf, behind)
-    takings_are_the_rest(bakery, shelf, behind)
-    prove every id in 0..max_products {
-      odds_of(bakery.preferences, shelf, id) * (
-        takings(bakery, one_fewer(shelf, id), behind) + unsold(bakery, one_fewer(shelf, id), behind)
-      )
-        == odds_of(bakery.preferences, shelf, id)
-          * (full_price(bakery, shelf) - bakery.price_cents(id)) * all_sequences(bakery, behind)
-    } by {
-      takings_are_the_rest(bakery, one_fewer(shelf, id), behind)
-      prove shelf[id] == 0
-        or full_price(bakery, one_fewer(shelf, id))
-          == full_price(bakery, shelf) - bakery.price_cents(id)
-    }
+    leaders_pay_the_rest(bakery.preferences, bakery, shelf, customers - 1)
+  }
+}
+
+proof fn leaders_pay_the_rest(leaders: [Preference], bakery: Bakery, shelf: Shelf, behind: Count) {
+  decreases (behind, leaders.size + 1)
+  claim takings_led_by(leaders, bakery, shelf, behind)
+      + unsold_led_by(leaders, bakery, shelf, behind)
+    == full_price(bakery, shelf) * all_odds(leaders) * all_sequences(bakery, behind)
+
+  if leaders.last() is some(leader) {
+    others = leaders[..leaders.size - 1]
+    basket = basket_of(leader, shelf)
+    rest = without(shelf, basket)
+    leaders_pay_the_rest(others, bakery, shelf, behind)
+    takings_are_the_rest(bakery, rest, behind)
+    prove full_price(bakery, rest) == full_price(bakery, shelf) - paid(bakery, basket)
+    prove unsold_led_by(leaders, bakery, shelf, behind)
+      == unsold_led_by(others, bakery, shelf, behind) + leader.odds * unsold(bakery, rest, behind)
   }
 }
 
@@ -168,7 +219,7 @@ pub proof fn crowd_takings_are_limited(bakery: Bakery, shelf: Shelf, longest: Co
   decreases longest
   claim 0
     <= crowd_takings(bakery, shelf, longest)
-    <= longest * bakery.highest_price_cents() * odds_up_to(bakery.crowds, longest)
+    <= longest * bakery.highest_bill_cents() * odds_up_to(bakery.crowds, longest)
       * all_sequences(bakery, longest)
 
   if longest > 0 {
@@ -178,7 +229,7 @@ pub proof fn crowd_takings_are_limited(bakery: Bakery, shelf: Shelf, longest: Co
     earlier = odds_up_to(bakery.crowds, longest - 1)
     prove 0
       <= crowd_takings(bakery, shelf, longest - 1) * all_odds(bakery.preferences)
-      <= (longest - 1) * bakery.highest_price_cents() * earlier * all_sequences(bakery, longest)
+      <= (longest - 1) * bakery.highest_bill_cents() * earlier * all_sequences(bakery, longest)
   }
 }
 
