@@ -62,6 +62,11 @@ pub fn Bakery.odds_of_crowd(self, customers: Int) -> Int {
   @crowds.sum(crowd => if crowd.customers == customers { Int(crowd.odds) } else { 0 })
 }
 
+// Returns the odds that more than this many customers come.
+pub fn Bakery.odds_of_more_than(self, customers: Int) -> Int {
+  @crowds.sum(crowd => if crowd.customers > customers { Int(crowd.odds) } else { 0 })
+}
+
 // A bakery with three products gets nothing for the fourth.
 pub fn Bakery.price_cents(self, id: ProductId) -> Cents {
   if id < @products.size { @products[id].price.units } else { 0 }

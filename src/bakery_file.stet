@@ -1,7 +1,9 @@
 // Reads the baker's JSON file, and says what's wrong with it in the baker's terms.
 import json { Json }
 import unicode
-import ./bakery { Bakery, Count, Crowd, Preference, Product, ProductId, max_products, min_products }
+import ./bakery {
+  Bakery, Count, Crowd, Preference, Product, ProductId, Quantity, max_products, min_products,
+}
 
 // `place` is a path into the file, such as products[1].price.
 pub data Mistake { place: Text, reason: Text }
@@ -15,7 +17,14 @@ data BakeryEntry {
 }
 
 data CrowdEntry { customers: Count, odds: Count }
-data PreferenceEntry { favorite: Text, second_choice: Text?, odds: Count }
+
+data PreferenceEntry {
+  favorite: Text,
+  quantity: Quantity = 1,
+  second_choice: Text?,
+  second_quantity: Quantity??,  // The inner none is a null, which isn't the same as leaving it out.
+  odds: Count,
+}
 
 BakeryEntry is Json
 
@@ -74,13 +83,26 @@ fn possible_preferences(entries: [PreferenceEntry], products: [Product]) -> List
       }
     }
 
+    second_quantity = second_quantity_of(entry, "preferences[{at}].second_quantity")
     if entry.odds > 0 {
-      preferences.push(Preference { favorite, second_choice, odds: entry.odds })
+      preferences.push(Preference {
+        favorite,
+        quantity: entry.quantity,
+        second_choice,
+        second_quantity,
+        odds: entry.odds,
+      })
     }
   }
 
   if preferences.is_empty() { fail nothing_possible("preferences") }
   preferences
+}
+
+fn second_quantity_of(entry: PreferenceEntry, place: Str) -> Quantity {
+  given = entry.second_quantity else return entry.quantity
+  if entry.second_choice is none { fail Mistake { place, reason: "needs a second_choice" } }
+  given else fail Mistake { place, reason: "is null" }
 }
 
 fn find_product(products: [Product], name: Str, place: Str) -> ProductId {

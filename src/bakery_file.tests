@@ -69,6 +69,38 @@ test "numbers are checked, and a misspelled field isn't skipped" {
     == "the file: must be JSON, but has a syntax error at line 8, column 12"
 }
 
+test "a quantity is 1 if it's left out, and a second quantity is the quantity" {
+  (fields, expected) = each(
+    (`"quantity": 50,`, (50, 50)),
+    (`"second_quantity": 4,`, (1, 4)),
+    (`"quantity": 6, "second_quantity": 1,`, (6, 1)),
+  )
+  preference = parse(valid.replace(`"odds": 7`, fields + `"odds": 7`)).preferences[0]
+  expect (Int(preference.quantity), Int(preference.second_quantity)) == expected
+}
+
+test "a quantity is a whole number from 1 to 50, even where the odds are 0" {
+  field = each("quantity", "second_quantity")
+  (value, reason) = each(
+    ("0", "must be 1 to 50"),
+    ("51", "must be 1 to 50"),
+    ("-1", "must be 1 to 50"),
+    ("99999999999999999999", "is out of range"),
+    ("2.5", "must be a whole number"),
+    (`"2"`, "must be a whole number"),
+    ("true", "must be a whole number"),
+    ("null", "is null"),
+  )
+  expect complaint(`"odds": 7`, "\"{field}\": {value}, \"odds\": {each(0, 7)}")
+    == "preferences[0].{field}: {reason}"
+}
+
+test "a second quantity needs a second choice, even where the odds are 0" {
+  fields = each(`"second_quantity": 1`, `"second_quantity": 2, "second_choice": null`)
+  expect complaint(`"favorite": "sonho"`, `"favorite": "sonho", ` + fields)
+    == "preferences[1].second_quantity: needs a second_choice"
+}
+
 test "a damaged file is read or refused, and never panics" (position: u16, new_byte: u8?) {
   var source = copy valid.bytes
   at = Int(position) % source.size

@@ -54,6 +54,41 @@ fn in_place_of(preference: Preference, missing: Items) -> Items {
   (2 * missing * preference.second_quantity + preference.quantity) / (2 * preference.quantity)
 }
 
+// What becomes of a customer.
+pub type Fate = served | switched | short | nothing
+
+pub fn fate_of(preference: Preference, shelf: Shelf) -> Fate {
+  spec basket = basket_of(preference, shelf)
+  spec has_second = preference.second_choice is some(second) and basket[second] > 0
+  claim (result is :served) == (basket[preference.favorite] == preference.quantity)
+  claim (result is :switched) == has_second
+  claim (result is :short)
+    == (0 < basket[preference.favorite] < preference.quantity and not has_second)
+  claim (result is :nothing) == every items in basket { items == 0 }
+
+  on_shelf = shelf[preference.favorite]
+  if on_shelf >= preference.quantity { return :served }
+  if preference.second_choice is some(second) and basket_of(preference, shelf)[second] > 0 {
+    return :switched
+  }
+
+  if on_shelf > 0 { :short } else { :nothing }
+}
+
+// The customers who came for one product, and met one fate.
+pub data Group { favorite: ProductId, fate: Fate }
+
+// The odds that the next customer is one of a group.
+pub spec fn odds_to_join(preferences: [Preference], shelf: Shelf, group: Group) -> Int {
+  claim result >= 0
+
+  preferences.sum(each => if joins(each, shelf, group) { Int(each.odds) } else { 0 })
+}
+
+pub fn joins(preference: Preference, shelf: Shelf, group: Group) -> Bool {
+  preference.favorite == group.favorite and fate_of(preference, shelf) == group.fate
+}
+
 // What's left once a basket has been filled from this shelf.
 pub spec fn without(shelf: Shelf, basket: Basket) -> Shelf {
   [

@@ -35,6 +35,15 @@ test "someone who wants 6 rolls or else a broa takes the broa once half the roll
   expect basket_of(six_rolls_or_a_broa, [9, 3, 9, 0]) == [0, 3, 0, 0]
 }
 
+test "a customer is served, switches, goes short or gets nothing" {
+  expect fate_of(six_rolls_or_a_broa, [9, 6, 9, 9]) == :served
+  expect fate_of(six_rolls_or_a_broa, [9, 3, 9, 9]) == :switched
+  expect fate_of(six_rolls_or_a_broa, [9, 0, 9, 1]) == :switched
+  expect fate_of(six_rolls_or_a_broa, [9, 4, 9, 9]) == :short
+  expect fate_of(six_rolls_or_a_broa, [9, 3, 9, 0]) == :short
+  expect fate_of(six_rolls_or_a_broa, [9, 0, 9, 0]) == :nothing
+}
+
 test "a second quantity may be the larger, and is limited by what's left" {
   two_broas_or_five_rolls = Preference {
     favorite: 3,

@@ -82,7 +82,7 @@ pub fn of_mix(bakery: Bakery, mix: Mix) -> Forecast {
   Forecast { mix, outlooks, profit_cents: profit(bakery, mix, outlooks, denominator), denominator }
 }
 
-fn common_denominator(bakery: Bakery) -> Integer {
+pub fn common_denominator(bakery: Bakery) -> Integer {
   claim result.value() == all_mornings(bakery), result.value() > 0
 
   all_sequences = Integer.from_int(bakery.total_preference_odds()).pow(bakery.largest_crowd())
@@ -115,7 +115,7 @@ fn totals_at_closing(bakery: Bakery, opening: Shelf, measures: [Measure]) -> Lis
 
   var shelves = Shelves(opening)
   var totals = List.filled(measures.size, Integer.from_int(0))
-  add_closing(edit totals, measures, shelves, bakery.odds_of_crowd(0))
+  add_closing(edit totals, measures, shelves, bakery.preferences, bakery.odds_of_crowd(0))
   proof next_crowd(bakery, opening, 0)
   for served in 0..bakery.largest_crowd() {
     invariant totals.size == measures.size
@@ -135,24 +135,34 @@ fn totals_at_closing(bakery: Bakery, opening: Shelf, measures: [Measure]) -> Lis
 
     // The shelves' weights have just grown by this factor, so the smaller crowds' must too.
     totals = totals.map(total => total.mul_int(bakery.total_preference_odds()))
-    add_closing(edit totals, measures, shelves, bakery.odds_of_crowd(served + 1))
+    add_closing(
+      edit totals,
+      measures,
+      shelves,
+      bakery.preferences,
+      bakery.odds_of_crowd(served + 1),
+    )
   }
 
   totals
 }
 
 // Adds the mornings that end with these shelves, which have these odds of being the last.
-fn add_closing(edit totals: [Integer], measures: [Measure], shelves: Shelves, odds: Int) {
+fn add_closing(
+  edit totals: [Integer],
+  measures: [Measure],
+  shelves: Shelves,
+  preferences: [Preference],
+  odds: Int,
+) {
   require totals.size == measures.size
-  claim every preferences: List<Preference> {
-    every at, measure in measures {
-      totals[at].value() == (old totals)[at].value() + odds * shelves.ahead(preferences, 0, measure)
-    }
+  claim every at, measure in measures {
+    totals[at].value() == (old totals)[at].value() + odds * shelves.ahead(preferences, 0, measure)
   }
 
   if odds == 0 { return }
   for at, measure in measures {
-    totals[at] = totals[at].add(shelves.total(measure).mul_int(odds))
+    totals[at] = totals[at].add(shelves.total(preferences, measure).mul_int(odds))
   }
 }
 

@@ -73,7 +73,7 @@ fn printed_lines(arguments: Str, file: Str) -> List<Text> {
 }
 
 test "the printed report is the model's, rounded or exact" (sketch: Sketch) with scenarios {
-  shop = Sketch { ..sketch, has_quantities: false }.build()
+  shop = sketch.build()
   with_tool(() => {
     expect printed_lines("", samples.file_of(shop)) == model_report.lines(shop, is_exact: false)
     expect printed_lines("--exact", samples.file_of(shop))
@@ -105,6 +105,70 @@ test "each printed row adds up to what's baked" (sketch: Sketch) with scenarios 
       }
     }
   )
+}
+
+const rolls_or_broa = """
+  \{
+    "oven_space": 5,
+    "products": [
+      \{"name": "roll", "tray_size": 9, "tray_cost": 4, "price": 1, "tray_space": 2},
+      \{"name": "broa", "tray_size": 2, "tray_cost": 3, "price": 5, "tray_space": 3},
+      \{"name": "sonho", "tray_size": 6, "tray_cost": 15, "price": 6}
+    ],
+    "crowds": [\{"customers": 4, "odds": 1}],
+    "preferences": [
+      \{"favorite": "roll", "second_choice": "broa", "quantity": 6, "second_quantity": 1, "odds": 1}
+    ]
+  }
+  """
+
+test "one or two customers may be worth many trays" with scenarios {
+  file = """
+    \{
+      "oven_space": 30,
+      "products": [
+        \{"name": "roll", "tray_size": 10, "tray_cost": 4, "price": 1},
+        \{"name": "broa", "tray_size": 4, "tray_cost": 10, "price": 5},
+        \{"name": "sonho", "tray_size": 6, "tray_cost": 15, "price": 6}
+      ],
+      "crowds": [\{"customers": 1, "odds": 1}, \{"customers": 2, "odds": 1}],
+      "preferences": [
+        \{"favorite": "roll", "quantity": 50, "odds": 3},
+        \{"favorite": "sonho", "quantity": 12, "odds": 2}
+      ]
+    }
+    """
+  expected = """
+    Bake 7 trays, using 7 of 30 oven spaces.
+
+    Product  Trays  Baked  Ordered   Sold  Left over    Sells out
+    roll         5     50        0  36.00      14.00        72.0%
+    broa         0      0        0   0.00       0.00  not on sale
+    sonho        2     12        0   6.24       5.76        52.0%
+
+    Expected profit: 23.44
+    Sold and left over are averages, and sold includes the standing orders.
+
+    """
+  with_tool(() => {
+    expect run_command("", input: file) == CommandResult { stdout: expected }
+  })
+}
+
+test "a mistaken quantity exits with 2, and names the preference and the field" with scenarios {
+  too_many = rolls_or_broa.replace(`"quantity": 6`, `"quantity": 51`)
+  no_second_choice = rolls_or_broa.replace(
+    `"second_quantity": 1, "odds": 1}`,
+    `"second_quantity": 1, "odds": 1}, {"favorite": "sonho", "second_quantity": 2, "odds": 0}`,
+  )
+  with_tool(() => {
+    expect run_command("", input: too_many)
+      == CommandResult { exit_code: 2, stderr: "trays: preferences[0].quantity: must be 1 to 50\n" }
+    expect run_command("", input: no_second_choice) == CommandResult {
+      exit_code: 2,
+      stderr: "trays: preferences[1].second_quantity: needs a second_choice\n",
+    }
+  })
 }
 
 test "standing orders that overfill the oven exit with 1" with scenarios {

@@ -9,9 +9,18 @@ pub data Expected {
   sold: [Int; 4] = [0; 4],
   left_over: [Int; 4] = [0; 4],
   sold_out: [Int; 4] = [0; 4],
+  people: People = [[0; 5]; 4],
 }
 
-data Morning { trays: [Int; 4], on_shelf: [Int; 4] = [0; 4], sold: [Int; 4] = [0; 4] }
+// By favorite, how many came, were served, switched, went short and got nothing.
+pub type People = [[Int; 5]; 4]
+
+data Morning {
+  trays: [Int; 4],
+  on_shelf: [Int; 4] = [0; 4],
+  sold: [Int; 4] = [0; 4],
+  people: People = [[0; 5]; 4],
+}
 
 pub fn expected(bakery: Bakery, trays: [Int; 4]) -> Expected {
   var morning = Morning { trays }
@@ -35,14 +44,23 @@ fn Expected.play(edit self, bakery: Bakery, morning: Morning, waiting: Int, weig
   if waiting == 0 { return @close(bakery, morning, weight) }
   for preference in bakery.preferences {
     var next = morning
-    missing = preference.quantity - next.sell(preference.favorite, preference.quantity)
+    favorites = next.sell(preference.favorite, preference.quantity)
+    missing = preference.quantity - favorites
+    var seconds = 0
     if preference.second_choice is some(second) {
       // Count up to the nearest whole item, with a half going up.
       share = F64(missing * preference.second_quantity) / F64(preference.quantity)
       var wanted = 0
       while F64(wanted) + 0.5 <= share { wanted += 1 }
-      _ = next.sell(second, wanted)
+      seconds = next.sell(second, wanted)
     }
+
+    edit people = next.people[preference.favorite]
+    people[0] += 1
+    if missing == 0 { people[1] += 1 }
+    if seconds > 0 { people[2] += 1 }
+    if favorites > 0 and missing > 0 and seconds == 0 { people[3] += 1 }
+    if favorites + seconds == 0 { people[4] += 1 }
 
     @play(bakery, next, waiting - 1, weight * preference.odds)
   }
@@ -65,6 +83,7 @@ fn Expected.close(edit self, bakery: Bakery, morning: Morning, weight: Int) {
   for id, product in bakery.products {
     @sold[id] += weight * morning.sold[id]
     @left_over[id] += weight * morning.on_shelf[id]
+    for column, count in morning.people[id] { @people[id][column] += weight * count }
     if morning.on_shelf[id] == 0 { @sold_out[id] += weight }
     @profit_cents += weight * morning.sold[id] * product.price.units
     @profit_cents -= weight * morning.trays[id] * product.tray_cost.units

@@ -111,8 +111,13 @@ pub fn file_of(bakery: Bakery) -> Text {
   crowds = bakery.crowds.map(crowd => "\{\"customers\": {crowd.customers}, \"odds\": {crowd.odds}}")
   preferences = bakery.preferences.map(preference => {
     favorite = bakery.products[preference.favorite].name
-    second = preference.second_choice.map(id => "\"{bakery.products[id].name}\"") else "null"
-    "\{\"favorite\": \"{favorite}\", \"second_choice\": {second}, \"odds\": {preference.odds}}"
+    second = preference.second_choice.map(
+      id => "\"{bakery.products[id].name}\", \"second_quantity\": {preference.second_quantity}"
+    )
+    """
+      \{"favorite": "{favorite}", "quantity": {preference.quantity},
+       "second_choice": {second else "null"}, "odds": {preference.odds}}
+      """
   })
 
   """

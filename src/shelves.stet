@@ -86,17 +86,15 @@ fn Shelves.add_outcomes(edit self, shelf: Shelf, weight: Integer, preferences: [
 }
 
 // Adds up the measure of each shelf, times its weight.
-pub fn Shelves.total(self, measure: Measure) -> Integer {
-  claim every preferences: List<Preference> { result.value() == @ahead(preferences, 0, measure) }
+pub fn Shelves.total(self, preferences: [Preference], measure: Measure) -> Integer {
+  claim result.value() == @ahead(preferences, 0, measure)
 
   var total = Integer.from_int(0)
   for shelf, weight in @weights {
-    invariant every preferences: List<Preference> {
-      total.value() + ahead_of(_rest.entry_list(), preferences, 0, measure)
-        == @ahead(preferences, 0, measure)
-    }
+    invariant total.value() + ahead_of(_rest.entry_list(), preferences, 0, measure)
+      == @ahead(preferences, 0, measure)
 
-    total = total.add(weight.mul_int(measure.on(shelf)))
+    total = total.add(weight.mul_int(measure.on(preferences, shelf)))
   }
 
   total

@@ -19,14 +19,15 @@ test "nine sequences of two customers merge into three shelves" {
   expect shelves.weight_of([0, 2, 0, 0]) == 3 * 1
   expect shelves.weight_of([1, 0, 0, 0]) == 1 * 1
 
-  expect shelves.total(:sold(1, baked: 2)).to_int() == 12 + 2
-  expect shelves.total(:left_over(1)).to_int() == 12 + 2 * 3
-  expect shelves.total(:sold_out(0)).to_int() == 12 + 3
+  expect shelves.total(preferences, :sold(1, baked: 2)).to_int() == 12 + 2
+  expect shelves.total(preferences, :left_over(1)).to_int() == 12 + 2 * 3
+  expect shelves.total(preferences, :sold_out(0)).to_int() == 12 + 3
 }
 
 test "weights stay exact long after they outgrow an Int" {
   // The one roll survives only if the first customer takes the cheese bread, and all the rest
   // want nothing else.
-  expect after(200, [1, 1, 0, 0]).total(:left_over(1)).to_int() == 3
-  expect after(200, [1, 1, 0, 0]).total(:sold_out(1)) == Integer.from_int(4).pow(200).sub_int(3)
+  expect after(200, [1, 1, 0, 0]).total(preferences, :left_over(1)).to_int() == 3
+  expect after(200, [1, 1, 0, 0]).total(preferences, :sold_out(1))
+    == Integer.from_int(4).pow(200).sub_int(3)
 }

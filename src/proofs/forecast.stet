@@ -164,7 +164,7 @@ pub proof fn none_left_of_none(bakery: Bakery, opening: Shelf, id: ProductId) {
   crowds_balance(bakery.crowds, bakery.preferences, opening, bakery.largest_crowd(), id, 0)
 }
 
-proof fn powers_multiply(base: Int, a: Int, b: Int) {
+pub proof fn powers_multiply(base: Int, a: Int, b: Int) {
   require a >= 0, b >= 0
   claim power(base, a) * power(base, b) == power(base, a + b)
 

@@ -1,0 +1,162 @@
+// What becomes of the customers under one mix of trays, exactly.
+import big { Integer, power }
+import ./bakery { Bakery, Count, Crowd, Preference, ProductId, max_products }
+import ./counter { Fate, Group, Shelf }
+import ./forecast { all_mornings }
+import ./mixes { Mix, on_sale }
+import ./sequences { Measure, all_odds, members, members_of_crowds, over_sequences }
+import ./shelves { Shelves }
+
+part proofs/customers
+
+// Each Integer in a turnout is the numerator of a fraction over `denominator`.
+pub data Turnout { by_favorite: List<Headcount>, everyone: Headcount, denominator: Integer }
+
+// Average numbers of people.
+pub data Headcount {
+  came: Integer,
+  served: Integer,
+  switched: Integer,
+  short: Integer,
+  nothing: Integer,
+}
+
+// The expected number of people who come for a product and meet a fate, times `all_mornings`.
+pub spec fn expected(bakery: Bakery, opening: Shelf, favorite: ProductId, fate: Fate) -> Int {
+  members_of_crowds(bakery.crowds, bakery.preferences, opening, bakery.largest_crowd(), Group {
+    favorite,
+    fate,
+  })
+}
+
+// Every figure is what following each sequence of customers on its own would give.
+pub spec fn is_exact(bakery: Bakery, mix: Mix, turnout: Turnout) -> Bool {
+  turnout.denominator.value() == all_mornings(bakery)
+    and turnout.by_favorite.size == max_products
+    and (every id, count in turnout.by_favorite {
+      count.adds_up() and every fate: Fate {
+        count.of(fate) == expected(bakery, on_sale(bakery, mix), id, fate)
+      }
+    })
+    and turnout.everyone.adds_up()
+    and every fate: Fate {
+      turnout.everyone.of(fate) == turnout.by_favorite.sum(count => count.of(fate))
+    }
+}
+
+pub spec fn Headcount.of(self, fate: Fate) -> Int {
+  match fate {
+    :served => @served.value()
+    :switched => @switched.value()
+    :short => @short.value()
+    :nothing => @nothing.value()
+  }
+}
+
+pub spec fn Headcount.adds_up(self) -> Bool {
+  @came.value() == @served.value() + @switched.value() + @short.value() + @nothing.value()
+}
+
+// The average crowd, times `all_mornings`.
+pub spec fn average_crowd(bakery: Bakery) -> Int {
+  bakery.crowds.sum(crowd => crowd.odds * crowd.customers)
+    * power(all_odds(bakery.preferences), bakery.largest_crowd())
+}
+
+// The odds that a customer comes for this product.
+pub spec fn odds_for(preferences: [Preference], favorite: Int) -> Int {
+  preferences.sum(each => if each.favorite == favorite { Int(each.odds) } else { 0 })
+}
+
+pub fn of_mix(bakery: Bakery, mix: Mix) -> Turnout {
+  require mixes.covers_orders(bakery, mix)
+  claim is_exact(bakery, mix, result)
+
+  // Everyone is counted once, and under their own favorite.
+  claim result.everyone.came.value() == average_crowd(bakery)
+  claim every id, count in result.by_favorite {
+    count.came.value() * all_odds(bakery.preferences)
+      == average_crowd(bakery) * odds_for(bakery.preferences, id)
+  }
+
+  var groups = List<Group>()
+  for favorite in 0..max_products {
+    groups.extend([
+      Group { favorite, fate: :served },
+      Group { favorite, fate: :switched },
+      Group { favorite, fate: :short },
+      Group { favorite, fate: :nothing },
+    ])
+  }
+
+  sizes = group_sizes(bakery, mixes.opening_shelf(bakery, mix), groups)
+  by_favorite = List.filled_by(
+    max_products,
+    id => Headcount(sizes[4 * id], sizes[4 * id + 1], sizes[4 * id + 2], sizes[4 * id + 3]),
+  )
+
+  proof everyone_is_counted(bakery, on_sale(bakery, mix))
+  Turnout {
+    everyone: by_favorite[0].add(by_favorite[1]).add(by_favorite[2]).add(by_favorite[3]),
+    by_favorite,
+    denominator: forecast.common_denominator(bakery),
+  }
+}
+
+fn Headcount.new(
+  served: Integer,
+  switched: Integer,
+  short: Integer,
+  nothing: Integer,
+) -> Headcount {
+  Headcount { came: served.add(switched).add(short).add(nothing), served, switched, short, nothing }
+}
+
+fn Headcount.add(self, other: Headcount) -> Headcount {
+  claim result.adds_up(), every fate: Fate { result.of(fate) == @of(fate) + other.of(fate) }
+
+  Headcount(
+    @served.add(other.served),
+    @switched.add(other.switched),
+    @short.add(other.short),
+    @nothing.add(other.nothing),
+  )
+}
+
+// Returns each group's expected size, over the common denominator. It counts the first customer of
+// every crowd, then the second of those that have one, and so on.
+fn group_sizes(bakery: Bakery, opening: Shelf, groups: [Group]) -> List<Integer> {
+  claim result.size == groups.size
+  claim every at, group in groups {
+    result[at].value() == expected(bakery, opening, group.favorite, group.fate)
+  }
+
+  var shelves = Shelves(opening)
+  var sizes = List.filled(groups.size, Integer.from_int(0))
+  proof nobody_yet(bakery.crowds, bakery.preferences, opening)
+  for counted in 0..bakery.largest_crowd() {
+    invariant sizes.size == groups.size
+    invariant every at, group in groups {
+      sizes[at].value()
+        == members_of_crowds(bakery.crowds, bakery.preferences, opening, counted, group)
+    }
+
+    invariant every waiting: Count, measure: Measure {
+      if counted + waiting <= bakery.largest_crowd() {
+        shelves.ahead(bakery.preferences, waiting, measure)
+          == over_sequences(bakery.preferences, opening, counted + waiting, measure)
+      }
+    }
+
+    proof next_in_line(bakery, opening, counted)
+    joining = groups.map(group => shelves.total(bakery.preferences, :next_joins(group)))
+    odds = bakery.odds_of_more_than(counted)
+    sizes = List.filled_by(
+      groups.size,
+      at => sizes[at].mul_int(bakery.total_preference_odds()).add(joining[at].mul_int(odds)),
+    )
+    shelves = shelves.after_customer(bakery.preferences)
+  }
+
+  sizes
+}
