@@ -1,8 +1,9 @@
-// trays [FILE] [--exact]
+// trays [FILE] [--exact] [--customers]
 import cli
 import io
 import system
 import ./bakery_file
+import ./customers
 import ./mixes
 import ./planner
 import ./report
@@ -11,14 +12,19 @@ import ./report
 // README.md shows. Without it, standard input is read.
 data Options {
   file: cli.FileOrDash?,
-  exact: Bool,  // print exact fractions in place of rounded figures
+  exact: Bool,      // print exact fractions in place of rounded figures
+  customers: Bool,  // add a table of what becomes of the customers
 }
 
 Options is cli.Cli { file as "FILE" }
 
 fn recommendation(options: Options) -> Text {
   bakery = bakery_file.parse(io.reader_or_stdin(options.file?.path()).read_all())
-  report.text(bakery, planner.recommend(bakery), if options.exact { :exact } else { :rounded })
+  precision: report.Precision = if options.exact { :exact } else { :rounded }
+  plan = planner.recommend(bakery)
+  text = report.text(bakery, plan, precision)
+  if not options.customers { return text }
+  "{text}\n{report.customers_table(bakery, customers.of_mix(bakery, plan.mix), precision)}"
 }
 
 fn stop(exit_code: u8, message: Str) -> u8 {

@@ -44,6 +44,7 @@ test "the bakery comes from a file or from standard input" with scenarios {
     expect run_command("", input: corner) == CommandResult { stdout: corner_report }
     expect run_command("-", input: corner) == CommandResult { stdout: corner_report }
     expect run_command("--help").stdout.contains("--exact")
+    expect run_command("--help").stdout.contains("--customers")
   })
 }
 
@@ -78,6 +79,18 @@ test "the printed report is the model's, rounded or exact" (sketch: Sketch) with
     expect printed_lines("", samples.file_of(shop)) == model_report.lines(shop, is_exact: false)
     expect printed_lines("--exact", samples.file_of(shop))
       == model_report.lines(shop, is_exact: true)
+  })
+}
+
+test "--customers adds the model's table, and changes nothing else" (sketch: Sketch)
+    with scenarios {
+  shop = sketch.build()
+  file = samples.file_of(shop)
+  with_tool(() => {
+    expect printed_lines("--customers", file)
+      == printed_lines("", file) + model_report.customer_lines(shop, is_exact: false)
+    expect printed_lines("--customers --exact", file)
+      == printed_lines("--exact", file) + model_report.customer_lines(shop, is_exact: true)
   })
 }
 
@@ -152,6 +165,112 @@ test "one or two customers may be worth many trays" with scenarios {
     """
   with_tool(() => {
     expect run_command("", input: file) == CommandResult { stdout: expected }
+  })
+}
+
+test "the second of four customers takes the last 3 rolls and a broa" with scenarios {
+  expected = """
+    Bake 2 trays, using 5 of 5 oven spaces.
+
+    Product  Trays  Baked  Ordered  Sold  Left over    Sells out
+    roll         1      9        0  9.00       0.00         100%
+    broa         1      2        0  2.00       0.00         100%
+    sonho        0      0        0  0.00       0.00  not on sale
+
+    Expected profit: 12.00
+    Sold and left over are averages, and sold includes the standing orders.
+
+    Favorite  Came  Served  Switched  Short  Nothing
+    roll      4.00    1.00      2.00   0.00     1.00
+    broa      0.00    0.00      0.00   0.00     0.00
+    sonho     0.00    0.00      0.00   0.00     0.00
+    Everyone  4.00    1.00      2.00   0.00     1.00
+
+    """
+  with_tool(() => {
+    expect run_command("--customers", input: rolls_or_broa) == CommandResult { stdout: expected }
+  })
+}
+
+test "someone who only misses 2 of 6 rolls goes short, and leaves the standing order"
+    with scenarios {
+  file = """
+    \{
+      "oven_space": 3,
+      "products": [
+        \{"name": "roll", "tray_size": 15, "tray_cost": 4, "price": 1, "tray_space": 2,
+         "standing_order": 5},
+        \{"name": "broa", "tray_size": 2, "tray_cost": 3, "price": 5},
+        \{"name": "sonho", "tray_size": 6, "tray_cost": 15, "price": 6}
+      ],
+      "crowds": [\{"customers": 2, "odds": 1}, \{"customers": 3, "odds": 3}],
+      "preferences": [
+        \{"favorite": "roll", "second_choice": "broa", "quantity": 6, "second_quantity": 1,
+         "odds": 1}
+      ]
+    }
+    """
+  expected = """
+    Bake 2 trays, using 3 of 3 oven spaces.
+
+    Product  Trays  Baked  Ordered  Sold  Left over    Sells out
+    roll         1     15        5    15          0            1
+    broa         1      2        0   3/4        5/4            0
+    sonho        0      0        0     0          0  not on sale
+
+    Expected profit: 47/4
+    Sold and left over are averages, and sold includes the standing orders.
+
+    Favorite  Came  Served  Switched  Short  Nothing
+    roll      11/4       1       3/4      1        0
+    broa         0       0         0      0        0
+    sonho        0       0         0      0        0
+    Everyone  11/4       1       3/4      1        0
+
+    """
+  with_tool(() => {
+    expect run_command("--customers --exact", input: file) == CommandResult { stdout: expected }
+  })
+}
+
+test "customers who switch to more, as many or fewer are all counted" with scenarios {
+  file = """
+    \{
+      "oven_space": 4,
+      "products": [
+        \{"name": "roll", "tray_size": 5, "tray_cost": 2, "price": 1, "standing_order": 3},
+        \{"name": "broa", "tray_size": 1, "tray_cost": 2.5, "price": 5},
+        \{"name": "sonho", "tray_size": 4, "tray_cost": 7, "price": 3}
+      ],
+      "crowds": [\{"customers": 2, "odds": 1}, \{"customers": 3, "odds": 2}],
+      "preferences": [
+        \{"favorite": "broa", "second_choice": "roll", "second_quantity": 4, "odds": 1},
+        \{"favorite": "sonho", "second_choice": "roll", "quantity": 3, "odds": 2},
+        \{"favorite": "roll", "second_choice": "broa", "quantity": 4, "second_quantity": 1,
+         "odds": 1}
+      ]
+    }
+    """
+  expected = """
+    Bake 3 trays, using 3 of 4 oven spaces.
+
+    Product  Trays  Baked  Ordered   Sold  Left over    Sells out
+    roll         2     10        3   26/3        4/3         5/12
+    broa         0      0        0      0          0  not on sale
+    sonho        1      4        0  35/12      13/12         5/12
+
+    Expected profit: 77/12
+    Sold and left over are averages, and sold includes the standing orders.
+
+    Favorite  Came  Served  Switched  Short  Nothing
+    roll       2/3    5/12         0   5/24     1/24
+    broa       2/3       0       5/8      0     1/24
+    sonho      4/3     5/6       1/2      0        0
+    Everyone   8/3     5/4       9/8   5/24     1/12
+
+    """
+  with_tool(() => {
+    expect run_command("--exact --customers", input: file) == CommandResult { stdout: expected }
   })
 }
 

@@ -36,6 +36,20 @@ pub fn lines(bakery: Bakery, is_exact: Bool) -> List<Text> {
   ]
 }
 
+// What --customers adds to those lines.
+pub fn customer_lines(bakery: Bakery, is_exact: Bool) -> List<Text> {
+  expected = model.expected(bakery, model.best_mix(bakery))
+  var report: List<Text> = ["", "Favorite Came Served Switched Short Nothing"]
+  for id, product in bakery.products {
+    figures = expected.people[id].map(people => amount(people, expected.mornings, is_exact))
+    report.push("{product.name} {figures.join(" ")}")
+  }
+
+  totals = List.filled_by(5, column => expected.people.sum(row => row[column]))
+  figures = totals.map(people => amount(people, expected.mornings, is_exact))
+  report + ["Everyone {figures.join(" ")}"]
+}
+
 fn amount(top: Int, bottom: Int, is_exact: Bool) -> Text {
   if is_exact { return fraction(top, bottom) }
   hundredths = nearest(top.abs() * 100, bottom)

@@ -2,6 +2,7 @@
 import big { Integer }
 import unicode
 import ./bakery { Bakery, Count, ProductId }
+import ./customers { Headcount, Turnout }
 import ./forecast { Forecast }
 import ./mixes
 
@@ -30,6 +31,43 @@ pub fn text(bakery: Bakery, plan: Forecast, precision: Precision) -> Text {
     Sold and left over are averages, and sold includes the standing orders.
 
     """
+}
+
+pub fn customers_table(bakery: Bakery, turnout: Turnout, precision: Precision) -> Text {
+  var rows: List<List<Text>> = [["Favorite", "Came", "Served", "Switched", "Short", "Nothing"]]
+  for id, product in bakery.products {
+    rows.push(headcount_row(product.name, turnout.by_favorite[id], turnout.denominator, precision))
+  }
+
+  rows.push(headcount_row("Everyone", turnout.everyone, turnout.denominator, precision))
+  unicode.format_table(rows, [:left, :right, :right, :right, :right, :right])
+}
+
+fn headcount_row(
+  name: Str,
+  count: Headcount,
+  denominator: Integer,
+  precision: Precision,
+) -> List<Text> {
+  claim result.size == 6, result[0] == name
+
+  // Each figure is rounded from its own exact value.
+  claim if precision is :rounded and denominator.value() > 0 {
+    result[1] == two_places(nearest(count.came.value(), denominator.value(), 100))
+      and result[2] == two_places(nearest(count.served.value(), denominator.value(), 100))
+      and result[3] == two_places(nearest(count.switched.value(), denominator.value(), 100))
+      and result[4] == two_places(nearest(count.short.value(), denominator.value(), 100))
+      and result[5] == two_places(nearest(count.nothing.value(), denominator.value(), 100))
+  }
+
+  [
+    name,
+    amount(count.came, denominator, precision),
+    amount(count.served, denominator, precision),
+    amount(count.switched, denominator, precision),
+    amount(count.short, denominator, precision),
+    amount(count.nothing, denominator, precision),
+  ]
 }
 
 // The nearest number of 1/scale units, where a half goes to the even side.

@@ -1,5 +1,5 @@
 #!/bin/sh
-# Runs the built program, $PROGRAM, on the example bakery. It starts in an empty folder.
+# Runs the built program, $PROGRAM, on the example bakeries. It starts in an empty folder.
 set -eu
 example="$(dirname "$0")/../examples/padaria.json"
 
@@ -16,6 +16,40 @@ Expected profit: 150.47
 Sold and left over are averages, and sold includes the standing orders.
 END
 "$PROGRAM" "$example" > out
+diff expected out
+
+cat >> expected <<'END'
+
+Favorite        Came  Served  Switched  Short  Nothing
+pão de queijo  24.00   21.87      0.67   0.00     1.46
+pão francês    18.00   16.82      0.00   0.00     1.18
+sonho          12.00   10.32      0.51   0.00     1.17
+broa            6.00    0.00      5.61   0.00     0.39
+Everyone       60.00   49.00      6.79   0.00     4.20
+END
+"$PROGRAM" "$example" --customers > out
+diff expected out
+
+cat > expected <<'END'
+Bake 8 trays, using 8 of 9 oven spaces.
+
+Product       Trays  Baked  Ordered   Sold  Left over    Sells out
+cheese bread      3     36       10  32.21       3.79        52.4%
+roll              4     80       20  71.71       8.29        41.8%
+sonho             1      6        0   5.32       0.68        70.4%
+broa              0      0        0   0.00       0.00  not on sale
+
+Expected profit: 97.20
+Sold and left over are averages, and sold includes the standing orders.
+
+Favorite       Came  Served  Switched  Short  Nothing
+cheese bread   7.50    6.35      0.43   0.02     0.70
+roll          10.00    9.10      0.00   0.19     0.70
+sonho          5.00    3.48      0.49   0.22     0.82
+broa           2.50    0.00      2.32   0.00     0.18
+Everyone      25.00   18.93      3.24   0.44     2.39
+END
+"$PROGRAM" "$(dirname "$0")/../examples/by_the_bag.json" --customers > out
 diff expected out
 
 code=0
