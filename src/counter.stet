@@ -1,5 +1,5 @@
 // What one customer does at the counter.
-import ./bakery { Preference, ProductId, max_products, max_quantity }
+import ./bakery { Count, Preference, ProductId, max_products, max_quantity }
 
 part proofs/counter
 
@@ -7,6 +7,19 @@ pub type Stock = Int where it >= 0
 
 // The items on sale, by product. A bakery with three products has none of the fourth.
 pub type Shelf = [Stock; max_products]
+
+// The same shelf, with this much of the first product.
+pub spec fn stocked(first: Shelf, stock: Int) -> Shelf {
+  var shelf = first
+  shelf[0] = if 0 <= stock <= Int.max_value() { stock } else { 0 }
+  shelf
+}
+
+pub fn with_stock(first: Shelf, stock: Stock) -> Shelf {
+  claim result == stocked(first, stock)
+
+  [stock, first[1], first[2], first[3]]
+}
 
 pub type Items = Int where 0 <= it <= max_quantity
 
@@ -168,4 +181,13 @@ pub spec fn are_within(preferences: [Preference], most: Basket) -> Bool {
 // The two shelves only differ in stock that this many customers could never reach.
 pub spec fn look_alike(most: Basket, a: Shelf, b: Shelf, customers: Int) -> Bool {
   every id in 0..max_products { a[id] == b[id] or min(a[id], b[id]) >= customers * most[id] }
+}
+
+// Returns the shelf without that stock.
+pub fn within_reach(shelf: Shelf, most: Basket, customers: Count) -> Shelf {
+  claim look_alike(most, shelf, result, customers)
+
+  var reached = shelf
+  for id in 0..max_products { reached[id] = min(shelf[id], customers * most[id]) }
+  reached
 }

@@ -1,5 +1,6 @@
 // What becomes of the customers under one mix of trays, exactly.
 import big { Integer, power }
+import parallel
 import ./bakery { Bakery, Count, Crowd, Preference, ProductId, max_products }
 import ./counter { Fate, Group, Shelf }
 import ./forecast { all_mornings }
@@ -131,7 +132,7 @@ fn group_sizes(bakery: Bakery, opening: Shelf, groups: [Group]) -> List<Integer>
     result[at].value() == expected(bakery, opening, group.favorite, group.fate)
   }
 
-  var shelves = Shelves(opening)
+  var shelves = Shelves(bakery, opening)
   var sizes = List.filled(groups.size, Integer.from_int(0))
   proof nobody_yet(bakery.crowds, bakery.preferences, opening)
   for counted in 0..bakery.largest_crowd() {
@@ -149,7 +150,8 @@ fn group_sizes(bakery: Bakery, opening: Shelf, groups: [Group]) -> List<Integer>
     }
 
     proof next_in_line(bakery, opening, counted)
-    joining = groups.map(group => shelves.total(bakery.preferences, :next_joins(group)))
+    seen = shelves.for_next_customer(bakery.preferences)
+    joining = parallel.map(groups, group => seen.total(bakery.preferences, :next_joins(group)))
     odds = bakery.odds_of_more_than(counted)
     sizes = List.filled_by(
       groups.size,

@@ -1,5 +1,6 @@
 // What one mix of trays will do tomorrow, exactly.
 import big { Integer, power }
+import parallel
 import ./bakery { Bakery, Count, Crowd, Preference, ProductId }
 import ./counter { Shelf, Stock }
 import ./mixes { Mix }
@@ -113,7 +114,7 @@ fn totals_at_closing(bakery: Bakery, opening: Shelf, measures: [Measure]) -> Lis
   claim result.size == measures.size
   claim every at, measure in measures { result[at].value() == expected(bakery, opening, measure) }
 
-  var shelves = Shelves(opening)
+  var shelves = Shelves(bakery, opening)
   var totals = List.filled(measures.size, Integer.from_int(0))
   add_closing(edit totals, measures, shelves, bakery.preferences, bakery.odds_of_crowd(0))
   proof next_crowd(bakery, opening, 0)
@@ -161,9 +162,8 @@ fn add_closing(
   }
 
   if odds == 0 { return }
-  for at, measure in measures {
-    totals[at] = totals[at].add(shelves.total(preferences, measure).mul_int(odds))
-  }
+  closing = parallel.map(measures, measure => shelves.total(preferences, measure))
+  for at, total in closing { totals[at] = totals[at].add(total.mul_int(odds)) }
 }
 
 fn profit(bakery: Bakery, mix: Mix, outlooks: [Outlook], denominator: Integer) -> Integer {

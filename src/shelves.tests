@@ -1,33 +1,37 @@
-const preferences = [
-  Preference { favorite: 0, second_choice: 1, odds: 2 },
-  Preference { favorite: 0, odds: 1 },
-  Preference { favorite: 1, odds: 1 },
-]
+import ./bakery { Quantity }
+import ./counter { Fate }
+import ./samples { Sketch }
 
-fn after(customers: Int, opening: Shelf) -> Shelves {
-  var shelves = Shelves(opening)
-  for _ in 0..customers { shelves = shelves.after_customer(preferences) }
-  shelves
-}
+// These mornings are too long for the model, and their weights outgrow several limbs.
+test "rows give the same totals as scattered shelves" (
+  sketch: Sketch,
+  stocks: [u8; 4],
+  big_order: Quantity,
+  has_large_odds: Bool,
+) {
+  var preferences = sketch.build().preferences
+  preferences[0].quantity = big_order
+  if has_large_odds {
+    for edit preference in preferences { preference.odds *= 333_333_333 }
+  }
 
-fn Shelves.weight_of(self, shelf: Shelf) -> Int? { (try @weights.get(shelf)).to_int() }
+  opening: Shelf = [stocks[0] % 70, stocks[1] % 20, stocks[2] % 10, stocks[3] % 5]
+  var scattered = Shelves.scattered(Scattered(opening)), in_rows = Shelves.in_rows(Rows(opening))
+  for _ in 0..14 {
+    seen = [scattered.for_next_customer(preferences), in_rows.for_next_customer(preferences)]
+    for id in 0..4 {
+      for measure in [Measure.left_over(id), :sold_out(id)] {
+        expect in_rows.total(preferences, measure) == scattered.total(preferences, measure)
+      }
 
-test "nine sequences of two customers merge into three shelves" {
-  shelves = after(2, [1, 2, 0, 0])
-  expect shelves.weights.size == 3
-  expect shelves.weight_of([0, 1, 0, 0]) == 3 * 3 + 1 * 3
-  expect shelves.weight_of([0, 2, 0, 0]) == 3 * 1
-  expect shelves.weight_of([1, 0, 0, 0]) == 1 * 1
+      for fate in Fate.all {
+        measure = Measure.next_joins(Group { favorite: id, fate })
+        expected = scattered.total(preferences, measure)
+        for shelves in seen { expect shelves.total(preferences, measure) == expected }
+      }
+    }
 
-  expect shelves.total(preferences, :sold(1, baked: 2)).to_int() == 12 + 2
-  expect shelves.total(preferences, :left_over(1)).to_int() == 12 + 2 * 3
-  expect shelves.total(preferences, :sold_out(0)).to_int() == 12 + 3
-}
-
-test "weights stay exact long after they outgrow an Int" {
-  // The one roll survives only if the first customer takes the cheese bread, and all the rest
-  // want nothing else.
-  expect after(200, [1, 1, 0, 0]).total(preferences, :left_over(1)).to_int() == 3
-  expect after(200, [1, 1, 0, 0]).total(preferences, :sold_out(1))
-    == Integer.from_int(4).pow(200).sub_int(3)
+    scattered = scattered.after_customer(preferences)
+    in_rows = in_rows.after_customer(preferences)
+  }
 }

@@ -3,7 +3,9 @@
 // It works backward from closing time. With one more customer to come, a shelf is worth what that
 // customer pays, plus the worth of the shelf that they leave.
 import ./bakery { Bakery, Count, ProductId, max_products }
-import ./counter { Basket, Items, Outcome, Shelf, are_outcomes, look_alike, without }
+import ./counter {
+  Basket, Items, Outcome, Shelf, are_outcomes, look_alike, stocked, with_stock, without,
+}
 import ./grains { Scale, Target, chance_of, is_near }
 import ./mixes { Mix }
 import ./sequences { all_odds }
@@ -15,7 +17,8 @@ pub type Takings {
   cents: List<F64>,         // by shelf, a row at a time
   rows: List<Row>,          // each comes after the rows that a sale turns it into
   spans: Map<Shelf, Span>,  // by the row's first shelf
-  reach: Shelf,
+  most_taken: Basket,
+  largest_crowd: Count,
 
   pub readonly bakery: ProofOnly<Bakery>,
   pub readonly customers: ProofOnly<Count>,      // still to come
@@ -24,7 +27,8 @@ pub type Takings {
   claim @shelves.size == @cents.size,
     all_estimated(@bakery, @cents, @shelves, 0, @cents.size, @customers)
   claim is_laid_out(@bakery, @rows, @shelves), all_found(@spans, @shelves)
-  claim @reach == reach_of(@bakery)
+  claim @most_taken == counter.most_taken(@bakery.preferences),
+    @largest_crowd == @bakery.largest_crowd()
 
 type ListSize = Int where 0 <= it <= Size.max_items()
 
@@ -102,7 +106,7 @@ pub fn Takings.new(bakery: Bakery, candidates: [Mix]) -> Takings {
     invariant shelves.size == size, is_laid_out(bakery, rows, shelves), all_found(spans, shelves)
     invariant every seen, habits in known { are_habits(bakery, seen, habits) }
 
-    seen = at_most(first, [most_taken[0], most_taken[1], most_taken[2], most_taken[3]])
+    seen = counter.within_reach(first, most_taken, 1)
     if not known.has(seen) { known[seen] = Frozen.of(habits_of(bakery, seen)) }
 
     span = Span { start: size, size: most_stock(bakery, most_sales, first, 0) + 1 }
@@ -128,7 +132,8 @@ pub fn Takings.new(bakery: Bakery, candidates: [Mix]) -> Takings {
     cents,
     rows,
     spans,
-    reach: reach_of(bakery),
+    most_taken,
+    largest_crowd: bakery.largest_crowd(),
     bakery: proof_only(bakery),
     customers: proof_only(0),
     shelves: proof_only(shelves),
@@ -164,18 +169,7 @@ fn most_sales_of(bakery: Bakery, candidates: [Mix]) -> Shelf {
     for id, stock in mixes.opening_shelf(bakery, mix) { most[id] = max(most[id], stock) }
   }
 
-  at_most(most, reach_of(bakery))
-}
-
-// Returns the most of each product that the largest crowd could take.
-fn reach_of(bakery: Bakery) -> Shelf {
-  most = counter.most_taken(bakery.preferences)
-  crowd = bakery.largest_crowd()
-  [crowd * most[0], crowd * most[1], crowd * most[2], crowd * most[3]]
-}
-
-fn at_most(shelf: Shelf, most: Shelf) -> Shelf {
-  [min(shelf[0], most[0]), min(shelf[1], most[1]), min(shelf[2], most[2]), min(shelf[3], most[3])]
+  counter.within_reach(most, counter.most_taken(bakery.preferences), bakery.largest_crowd())
 }
 
 // Lists, in order, the shelves that the oven could fill and that have none of the first product.
@@ -185,9 +179,9 @@ fn first_shelves(bakery: Bakery, most_sales: Shelf) -> List<Shelf> {
     var fuller = List<Shelf>()
     for shelf in shelves {
       for stock in 0..=most_stock(bakery, most_sales, shelf, id) {
-        var stocked = shelf
-        stocked[id] = stock
-        fuller.push(stocked)
+        var next = shelf
+        next[id] = stock
+        fuller.push(next)
       }
     }
 
@@ -209,12 +203,10 @@ fn habits_of(bakery: Bakery, first: Shelf) -> Habits {
   claim are_habits(bakery, first, result)
 
   plenty = counter.most_taken(bakery.preferences)[0]
-  by_stock = List.filled_by(plenty + 1, stock => counter.outcomes(bakery.preferences, [
-    stock,
-    first[1],
-    first[2],
-    first[3],
-  ]))
+  by_stock = List.filled_by(
+    plenty + 1,
+    stock => counter.outcomes(bakery.preferences, with_stock(first, stock)),
+  )
 
   var sales = List<Basket>()
   for outcomes in by_stock {
@@ -265,8 +257,8 @@ fn bill_of(bakery: Bakery, basket: Basket) -> Int {
 pub fn Takings.position(self, opening: Shelf) -> Size {
   claim result < @shelves.size, is_as_good(@bakery, @shelves[result], opening)
 
-  kept = at_most(opening, @reach)
-  @spans[[0, kept[1], kept[2], kept[3]]].start_of(kept[0] + 1) + kept[0]
+  kept = counter.within_reach(opening, @most_taken, @largest_crowd)
+  @spans[with_stock(kept, 0)].start_of(kept[0] + 1) + kept[0]
 }
 
 // The two shelves only differ in stock that no crowd could reach.

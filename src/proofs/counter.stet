@@ -14,6 +14,16 @@ pub proof fn same_baskets(preferences: [Preference], most: Basket, a: Shelf, b: 
   claim every preference in preferences { basket_of(preference, a) == basket_of(preference, b) }
 }
 
+pub proof fn same_fates(preferences: [Preference], most: Basket, a: Shelf, b: Shelf) {
+  require are_within(preferences, most), look_alike(most, a, b, 1)
+  claim every group: Group {
+    odds_to_join(preferences, a, group) == odds_to_join(preferences, b, group)
+  }
+
+  same_baskets(preferences, most, a, b)
+  prove every each in preferences { fate_of(each, a) == fate_of(each, b) }
+}
+
 // A sum over the next customer's preferences can be taken over what they do instead.
 pub proof fn by_outcome(
   preferences: [Preference],

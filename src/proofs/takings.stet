@@ -2,12 +2,6 @@ part of takings
 
 // ## Where the shelves are kept
 
-spec fn stocked(first: Shelf, stock: Int) -> Shelf {
-  var shelf = first
-  shelf[0] = if 0 <= stock <= Int.max_value() { stock } else { 0 }
-  shelf
-}
-
 spec fn row_shelves(first: Shelf, size: Size) -> List<Shelf> {
   range_list(0, size).map(stock => stocked(first, stock))
 }
