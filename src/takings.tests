@@ -28,10 +28,10 @@ test "every mix's takings are the model's, to within rounding" (sketch: Sketch) 
   expect_model_takings(Bakery { ..sketch.build(), crowds })
 }
 
-// Rows this long are updated 16 shelves at a time, then 4, and then one by one.
+// Rows this long are updated 16 shelves at a time, and then in smaller runs.
 test "long rows give the model's takings too" (sketch: Sketch, quantities: [Quantity; 6]) {
   var shop = Bakery { ..sketch.build(), crowds: [Crowd { customers: 3, odds: 1 }] }
-  shop.products[0].tray_size = 29
+  shop.products[0].tray_size = 31
   for at, edit preference in shop.preferences {
     (preference.quantity, preference.second_quantity) = (quantities[at], quantities[3 + at])
   }
