@@ -80,17 +80,32 @@ inline fn add_multiple(edit total: [u64], part: [u64], factor: Factor) {
   claim limbs_value(total) == limbs_value(old total) + factor * limbs_value(part)
 
   var carry: u64 = 0
-  for at in 0..total.size {
+  for at, limb in part {
     invariant is_added(old total, part, factor, at, total, carry)
 
     spec before = total
     spec carried = carry
-    limb: u64 = if at < part.size { part[at] } else { 0 }
-    sum = i128(limb) * factor + total[at] + carry
-    total[at] = u64.wrap(sum)
-    carry = u64(sum >> 64)
+    carry = add_to_limb(edit total[at], limb, factor, carry)
+    proof adds_limb(old total, part, factor, at, before, carried, total, carry)
+  }
+
+  for at in part.size..total.size {
+    invariant is_added(old total, part, factor, at, total, carry)
+
+    spec before = total
+    spec carried = carry
+    carry = add_to_limb(edit total[at], 0, factor, carry)
     proof adds_limb(old total, part, factor, at, before, carried, total, carry)
   }
 
   if carry > 0 { panic("the sum fits its width") }
+}
+
+// Returns what's carried to the next limb.
+inline fn add_to_limb(edit total: u64, part: u64, factor: Factor, carry: u64) -> u64 {
+  claim total + (result << 64) == old total + part * factor + carry
+
+  sum = i128(part) * i128(u64(factor)) + total + carry
+  total = u64.wrap(sum)
+  u64(sum >> 64)
 }

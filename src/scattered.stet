@@ -1,12 +1,17 @@
 // Weighted shelves, each kept on its own.
 import big { Integer }
 import ./bakery { Count, Preference }
-import ./counter { Group, Outcome, Shelf, basket_of, without }
+import ./counter { Group, Outcome, Shelf, are_outcomes, basket_of, without }
+import ./naturals { Factor, Naturals }
 import ./sequences { Measure, over_sequences }
 
 part proofs/scattered
 
-pub data Scattered { weights: Map<Shelf, Integer> }
+// Each weight is a list of one number.
+pub type Scattered {
+  weights: Map<Shelf, Naturals>,
+  all_sequences: Integer,  // All the weights add up to this, so it says how wide they need to be.
+}
 
 // What `over_sequences` gives for the customers still to come, from all these shelves at once.
 pub spec fn Scattered.ahead(
@@ -19,13 +24,13 @@ pub spec fn Scattered.ahead(
 }
 
 spec fn ahead_of(
-  entries: [MapEntry<Shelf, Integer>],
+  entries: [MapEntry<Shelf, Naturals>],
   preferences: [Preference],
   waiting: Int,
   measure: Measure,
 ) -> Int {
   entries.sum(
-    entry => entry.value.value() * over_sequences(preferences, entry.key, waiting, measure)
+    entry => entry.value.value(0) * over_sequences(preferences, entry.key, waiting, measure)
   )
 }
 
@@ -35,23 +40,20 @@ pub fn Scattered.new(opening: Shelf) -> Scattered {
       == over_sequences(preferences, opening, waiting, measure)
   }
 
-  var shelves = Scattered { weights: Map() }
-  shelves.add(opening, Integer.from_int(1))
+  var shelves = Scattered { weights: Map(), all_sequences: Integer.from_int(1) }
+  shelves.add(opening, Naturals.one(), 1)
   shelves
 }
 
-fn Scattered.add(edit self, shelf: Shelf, take weight: Integer) {
+inline fn Scattered.add(edit self, shelf: Shelf, weight: Naturals, factor: Factor) {
   claim every preferences: List<Preference>, waiting: Count, measure: Measure {
     @ahead(preferences, waiting, measure)
       == (old self).ahead(preferences, waiting, measure)
-        + (old weight).value() * over_sequences(preferences, shelf, waiting, measure)
+        + factor * weight.value(0) * over_sequences(preferences, shelf, waiting, measure)
   }
 
-  if edit @weights.get(shelf) is some(known) {
-    known = known.add(weight)
-  } else {
-    @weights[shelf] = weight
-  }
+  width = @all_sequences.magnitude.limbs.size
+  @weights.get_or_insert_by(shelf, () => Naturals.zeros(1, width)).add(0, weight, 0, factor)
 }
 
 pub fn Scattered.after_customer(self, preferences: [Preference]) -> Scattered {
@@ -60,37 +62,50 @@ pub fn Scattered.after_customer(self, preferences: [Preference]) -> Scattered {
     result.ahead(preferences, waiting, measure) == @ahead(preferences, waiting + 1, measure)
   }
 
-  var next = Scattered { weights: Map() }
+  all_sequences = @all_sequences.mul_int(preferences.sum(each => Int(each.odds)))
+  var next = Scattered { weights: Map(), all_sequences }
+  most = counter.most_taken(preferences)
+  var known = Map<Shelf, List<Outcome>>()  // by what one customer can see of a shelf
   for shelf, weight in @weights {
+    invariant every seen, outcomes in known { are_outcomes(preferences, seen, outcomes) }
     invariant every waiting: Count, measure: Measure {
       next.ahead(preferences, waiting, measure)
           + ahead_of(_rest.entry_list(), preferences, waiting + 1, measure)
         == @ahead(preferences, waiting + 1, measure)
     }
 
-    next.add_outcomes(shelf, weight, preferences)
+    seen = counter.within_reach(shelf, most, 1)
+    outcomes = known.get_or_insert_by(seen, () => counter.outcomes(preferences, seen))
+    proof counter.same_outcomes(preferences, most, seen, shelf, outcomes)
+    next.add_outcomes(shelf, weight, outcomes, preferences)
   }
 
   next
 }
 
 // Adds each shelf that one more customer may make of this one.
-fn Scattered.add_outcomes(edit self, shelf: Shelf, weight: Integer, preferences: [Preference]) {
+fn Scattered.add_outcomes(
+  edit self,
+  shelf: Shelf,
+  weight: Naturals,
+  outcomes: [Outcome],
+  preferences: [Preference],
+) {
+  proved require are_outcomes(preferences, shelf, outcomes)
   claim every waiting: Count, measure: Measure {
     @ahead(preferences, waiting, measure)
       == (old self).ahead(preferences, waiting, measure)
-        + weight.value() * over_sequences(preferences, shelf, waiting + 1, measure)
+        + weight.value(0) * over_sequences(preferences, shelf, waiting + 1, measure)
   }
 
-  outcomes = counter.outcomes(preferences, shelf)
   for done, outcome in outcomes {
     invariant every waiting: Count, measure: Measure {
       @ahead(preferences, waiting, measure)
         == (old self).ahead(preferences, waiting, measure)
-          + weight.value() * after_outcomes(outcomes[..done], preferences, shelf, waiting, measure)
+          + weight.value(0) * after_outcomes(outcomes[..done], preferences, shelf, waiting, measure)
     }
 
-    @add(counter.after_basket(shelf, outcome.basket), weight.mul_int(outcome.odds))
+    @add(counter.after_basket(shelf, outcome.basket), weight, outcome.odds)
   }
 
   proof outcomes_lead(outcomes, preferences, shelf)
@@ -103,7 +118,7 @@ pub fn Scattered.for_next_customer(self, preferences: [Preference]) -> Scattered
   }
 
   most = counter.most_taken(preferences)
-  var merged = Scattered { weights: Map() }
+  var merged = Scattered { weights: Map(), all_sequences: @all_sequences }
   for shelf, weight in @weights {
     invariant every group: Group {
       merged.ahead(preferences, 0, :next_joins(group))
@@ -113,7 +128,7 @@ pub fn Scattered.for_next_customer(self, preferences: [Preference]) -> Scattered
 
     seen = counter.within_reach(shelf, most, 1)
     proof counter.same_fates(preferences, most, shelf, seen)
-    merged.add(seen, weight)
+    merged.add(seen, weight, 1)
   }
 
   merged
@@ -123,13 +138,14 @@ pub fn Scattered.for_next_customer(self, preferences: [Preference]) -> Scattered
 pub fn Scattered.total(self, preferences: [Preference], measure: Measure) -> Integer {
   claim result.value() == @ahead(preferences, 0, measure)
 
-  var total = Integer.from_int(0)
+  var total = Naturals.zeros(1, @all_sequences.magnitude.limbs.size + 1)
   for shelf, weight in @weights {
-    invariant total.value() + ahead_of(_rest.entry_list(), preferences, 0, measure)
-      == @ahead(preferences, 0, measure)
+    invariant total.size == 1,
+      total.value(0) + ahead_of(_rest.entry_list(), preferences, 0, measure)
+        == @ahead(preferences, 0, measure)
 
-    total = total.add(weight.mul_int(measure.on(preferences, shelf)))
+    total.add(0, weight, 0, measure.on(preferences, shelf))
   }
 
-  total
+  total.get(0)
 }

@@ -10,7 +10,7 @@ fn after(customers: Int, opening: Shelf) -> Scattered {
   shelves
 }
 
-fn Scattered.weight_of(self, shelf: Shelf) -> Int? { (try @weights.get(shelf)).to_int() }
+fn Scattered.weight_of(self, shelf: Shelf) -> Int? { (try @weights.get(shelf)).get(0).to_int() }
 
 test "nine sequences of two customers merge into three shelves" {
   shelves = after(2, [1, 2, 0, 0])

@@ -14,6 +14,21 @@ pub proof fn same_baskets(preferences: [Preference], most: Basket, a: Shelf, b: 
   claim every preference in preferences { basket_of(preference, a) == basket_of(preference, b) }
 }
 
+pub proof fn same_outcomes(
+  preferences: [Preference],
+  most: Basket,
+  a: Shelf,
+  b: Shelf,
+  found: [Outcome],
+) {
+  require are_within(preferences, most),
+    look_alike(most, a, b, 1),
+    are_outcomes(preferences, a, found)
+  claim are_outcomes(preferences, b, found)
+
+  same_baskets(preferences, most, a, b)
+}
+
 pub proof fn same_fates(preferences: [Preference], most: Basket, a: Shelf, b: Shelf) {
   require are_within(preferences, most), look_alike(most, a, b, 1)
   claim every group: Group {
