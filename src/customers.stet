@@ -35,23 +35,25 @@ pub spec fn is_exact(bakery: Bakery, mix: Mix, turnout: Turnout) -> Bool {
   turnout.denominator.value() == all_mornings(bakery)
     and turnout.by_favorite.size == max_products
     and (every id, count in turnout.by_favorite {
-      count.adds_up() and every fate: Fate {
-        count.of(fate) == expected(bakery, on_sale(bakery, mix), id, fate)
-      }
+      count.is_right(bakery, on_sale(bakery, mix), id)
     })
-    and turnout.everyone.adds_up()
-    and every fate: Fate {
-      turnout.everyone.of(fate) == turnout.by_favorite.sum(count => count.of(fate))
-    }
+    and turnout.everyone.is_total_of(turnout.by_favorite)
 }
 
-pub spec fn Headcount.of(self, fate: Fate) -> Int {
-  match fate {
-    :served => @served.value()
-    :switched => @switched.value()
-    :short => @short.value()
-    :nothing => @nothing.value()
-  }
+pub spec fn Headcount.is_right(self, bakery: Bakery, opening: Shelf, favorite: ProductId) -> Bool {
+  @adds_up()
+    and @served.value() == expected(bakery, opening, favorite, :served)
+    and @switched.value() == expected(bakery, opening, favorite, :switched)
+    and @short.value() == expected(bakery, opening, favorite, :short)
+    and @nothing.value() == expected(bakery, opening, favorite, :nothing)
+}
+
+pub spec fn Headcount.is_total_of(self, counts: [Headcount]) -> Bool {
+  @adds_up()
+    and @served.value() == counts.sum(count => count.served.value())
+    and @switched.value() == counts.sum(count => count.switched.value())
+    and @short.value() == counts.sum(count => count.short.value())
+    and @nothing.value() == counts.sum(count => count.nothing.value())
 }
 
 pub spec fn Headcount.adds_up(self) -> Bool {
@@ -80,29 +82,32 @@ pub fn of_mix(bakery: Bakery, mix: Mix) -> Turnout {
       == average_crowd(bakery) * odds_for(bakery.preferences, id)
   }
 
-  var groups = List<Group>()
-  for favorite in 0..max_products {
-    groups.extend([
-      Group { favorite, fate: :served },
-      Group { favorite, fate: :switched },
-      Group { favorite, fate: :short },
-      Group { favorite, fate: :nothing },
-    ])
+  by_favorite = headcounts(bakery, mixes.opening_shelf(bakery, mix))
+  proof everyone_is_counted(bakery, on_sale(bakery, mix))
+  prove every id, count in by_favorite {
+    count.came.value() == came_for(bakery, on_sale(bakery, mix), id)
   }
 
-  sizes = group_sizes(bakery, mixes.opening_shelf(bakery, mix), groups)
-  by_favorite = List.filled_by(
-    max_products,
-    id => Headcount(sizes[4 * id], sizes[4 * id + 1], sizes[4 * id + 2], sizes[4 * id + 3]),
-  )
-
-  proof everyone_is_counted(bakery, on_sale(bakery, mix))
   Turnout {
-    everyone: by_favorite[0].add(by_favorite[1]).add(by_favorite[2]).add(by_favorite[3]),
+    everyone: total_of(by_favorite),
     by_favorite,
     denominator: forecast.common_denominator(bakery),
   }
 }
+
+fn headcounts(bakery: Bakery, opening: Shelf) -> List<Headcount> {
+  claim result.size == max_products,
+    every id, count in result { count.is_right(bakery, opening, id) }
+
+  groups = List.filled_by(4 * max_products, at => Group { favorite: at / 4, fate: fates[at % 4] })
+  sizes = group_sizes(bakery, opening, groups)
+  List.filled_by(
+    max_products,
+    id => Headcount(sizes[4 * id], sizes[4 * id + 1], sizes[4 * id + 2], sizes[4 * id + 3]),
+  )
+}
+
+const fates: [Fate; 4] = [:served, :switched, :short, :nothing]
 
 fn Headcount.new(
   served: Integer,
@@ -113,15 +118,26 @@ fn Headcount.new(
   Headcount { came: served.add(switched).add(short).add(nothing), served, switched, short, nothing }
 }
 
-fn Headcount.add(self, other: Headcount) -> Headcount {
-  claim result.adds_up(), every fate: Fate { result.of(fate) == @of(fate) + other.of(fate) }
+fn total_of(counts: [Headcount]) -> Headcount {
+  claim result.is_total_of(counts)
+  claim if counts.all(count => count.adds_up()) {
+    result.came.value() == counts.sum(count => count.came.value())
+  }
 
-  Headcount(
-    @served.add(other.served),
-    @switched.add(other.switched),
-    @short.add(other.short),
-    @nothing.add(other.nothing),
-  )
+  zero = Integer.from_int(0)
+  var total = Headcount(zero, zero, zero, zero)
+  for done, count in counts {
+    invariant total.is_total_of(counts[..done])
+
+    total = Headcount(
+      total.served.add(count.served),
+      total.switched.add(count.switched),
+      total.short.add(count.short),
+      total.nothing.add(count.nothing),
+    )
+  }
+
+  total
 }
 
 // Returns each group's expected size, over the common denominator. It counts the first customer of
@@ -134,6 +150,7 @@ fn group_sizes(bakery: Bakery, opening: Shelf, groups: [Group]) -> List<Integer>
 
   var shelves = Shelves(bakery, opening)
   var sizes = List.filled(groups.size, Integer.from_int(0))
+  preference_odds = bakery.total_preference_odds()
   proof nobody_yet(bakery.crowds, bakery.preferences, opening)
   for counted in 0..bakery.largest_crowd() {
     invariant sizes.size == groups.size
@@ -152,10 +169,15 @@ fn group_sizes(bakery: Bakery, opening: Shelf, groups: [Group]) -> List<Integer>
     proof next_in_line(bakery, opening, counted)
     seen = shelves.for_next_customer(bakery.preferences)
     joining = parallel.map(groups, group => seen.total(bakery.preferences, :next_joins(group)))
+    prove every at, group in groups {
+      joining[at].value()
+        == over_sequences(bakery.preferences, opening, counted, :next_joins(group))
+    }
+
     odds = bakery.odds_of_more_than(counted)
     sizes = List.filled_by(
       groups.size,
-      at => sizes[at].mul_int(bakery.total_preference_odds()).add(joining[at].mul_int(odds)),
+      at => sizes[at].mul_int(preference_odds).add(joining[at].mul_int(odds)),
     )
     shelves = shelves.after_customer(bakery.preferences)
   }

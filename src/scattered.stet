@@ -53,7 +53,15 @@ inline fn Scattered.add(edit self, shelf: Shelf, weight: Naturals, factor: Facto
   }
 
   width = @all_sequences.magnitude.limbs.size
+  spec before = @weights
   @weights.get_or_insert_by(shelf, () => Naturals.zeros(1, width)).add(0, weight, 0, factor)
+  prove every preferences: List<Preference>, waiting: Count, measure: Measure {
+    @ahead(preferences, waiting, measure)
+      == ahead_of(before.entry_list(), preferences, waiting, measure)
+        + factor * weight.value(0) * over_sequences(preferences, shelf, waiting, measure)
+  } by {
+    cases before.has(shelf)
+  }
 }
 
 pub fn Scattered.after_customer(self, preferences: [Preference]) -> Scattered {

@@ -365,21 +365,23 @@ inline fn update_shelves<n>(
   before: ProofOnly<List<F64>>,
 ) {
   proved require reads_downward(row), stock + n <= row.size
-  proved require every at in stock..stock + n { identical(visit, visit_at(row, at)) }
+  proved require every at in 0..n { identical(visit, visit_at(row, stock + at)) }
   proved require is_updated(before, row, stock + n, cents)
   claim is_updated(before, row, stock, cents)
 
   var sums = [visit.cents; n]
   for done, step in visit.steps {
     invariant every at in 0..n {
-      identical(sums[at], with_steps(before, row, visit.cents, visit.steps[..done], stock + at))
+      identical(sums[at], with_steps(before, row, visit, done, stock + at))
     }
 
     from = row.after_sale[step.sale] + stock - step.first_items
     for line in 0..n / 8 { cents.prefetch(from + 8 * line - read_ahead) }
     rest = cents[from..][..n]
+    prove every at in 0..n { identical(rest[at], source(before, row, step, stock + at)) }
     for at in 0..n { sums[at] += step.chance * rest[at] }
   }
 
+  prove every at in 0..n { identical(sums[at], updated(before, row, stock + at)) }
   cents[row.start + stock..][..n].copy_from(sums)
 }

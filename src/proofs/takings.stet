@@ -244,11 +244,12 @@ spec fn partial_target(
   }
 }
 
-// What `update_shelves` has added up for one shelf after these steps.
-spec fn with_steps(cents: [F64], row: Row, paid: F64, steps: [Step], stock: Int) -> F64 {
-  last = steps.last() else return paid
-  with_steps(cents, row, paid, steps[..steps.size - 1], stock)
-    + last.chance * source(cents, row, last, stock)
+// What `update_shelves` has added up for one shelf after the first few steps.
+spec fn with_steps(cents: [F64], row: Row, visit: Visit, done: Int, stock: Int) -> F64 {
+  decreases done
+
+  last = visit.steps.get(done - 1) else return visit.cents
+  with_steps(cents, row, visit, done - 1, stock) + last.chance * source(cents, row, last, stock)
 }
 
 // The worth of the shelf that a step leaves.
@@ -269,7 +270,7 @@ spec fn visit_at(row: Row, stock: Int) -> Visit {
 
 // What `update_row` makes of one of a row's cells.
 spec fn updated(cents: [F64], row: Row, stock: Int) -> F64 {
-  with_steps(cents, row, visit_at(row, stock).cents, visit_at(row, stock).steps, stock)
+  with_steps(cents, row, visit_at(row, stock), visit_at(row, stock).steps.size, stock)
 }
 
 // No shelf reads a cell that comes after its own.
@@ -326,7 +327,7 @@ proof fn steps_are_near(
   require reads_estimates(bakery, customers, cents, row, visit, stock)
   decreases done
   claim is_near(
-    with_steps(cents, row, visit.cents, visit.steps[..done], stock),
+    with_steps(cents, row, visit, done, stock),
     scale_of(bakery),
     partial_target(bakery, stocked(row.first, stock), visit.outcomes, done, customers),
   )
@@ -339,7 +340,7 @@ proof fn steps_are_near(
     steps_are_near(bakery, customers, cents, row, visit, stock, done - 1)
     target_fits(bakery, rest, customers)
     grains.adds_share(
-      with_steps(cents, row, visit.cents, visit.steps[..done - 1], stock),
+      with_steps(cents, row, visit, done - 1, stock),
       so_far,
       last.odds,
       all_odds(bakery.preferences),
