@@ -13,6 +13,9 @@ import ./sequences { Measure, after_visit, led_by, over_sequences }
 
 part proofs/rows
 
+// With fewer rows than this, listing their moves on several threads isn't worth the merging.
+const rows_for_threads = 1000
+
 pub type Rows {
   rows: List<Row>,
   all_sequences: Integer,  // All the weights add up to this, so it says how wide they need to be.
@@ -54,21 +57,11 @@ pub fn Rows.after_customer(self, preferences: [Preference]) -> Rows {
     result.ahead(preferences, waiting, measure) == @ahead(preferences, waiting + 1, measure)
   }
 
-  var moves = Moves()
-  for done, row in @rows {
-    invariant every waiting: Count, measure: Measure {
-      all_ahead(moves, preferences, waiting, measure)
-        == rows_ahead(@rows[..done], preferences, waiting + 1, measure)
-    }
-
-    add_full_sales(edit moves, row, preferences)
-    add_last_sales(edit moves, row, preferences)
-    proof sales_cover_row(row, preferences)
-  }
-
+  moves = all_moves(@rows, preferences)
   all_sequences = @all_sequences.mul_int(preferences.sum(each => Int(each.odds)))
   width = all_sequences.magnitude.limbs.size
-  rows = parallel.filled_by(moves.size, at => gather(moves.key_at(at), moves.value_at(at), width))
+  var rows =
+    parallel.filled_by(moves.size, at => gather(moves.key_at(at), moves.value_at(at), width))
   prove every waiting: Count, measure: Measure {
     rows_ahead(rows, preferences, waiting, measure)
       == all_ahead(moves, preferences, waiting, measure)
@@ -76,7 +69,88 @@ pub fn Rows.after_customer(self, preferences: [Preference]) -> Rows {
     gathered(rows, moves.entry_list(), preferences, waiting, measure)
   }
 
+  // Rows that are near each other in order move to the same few rows, which stay in the cache.
+  rows.sort_by(row => (row.first[3], row.first[2], row.first[1]))
   Rows { rows, all_sequences }
+}
+
+fn all_moves(rows: [Row], preferences: [Preference]) -> Moves {
+  from rows
+
+  claim every waiting: Count, measure: Measure {
+    all_ahead(result, preferences, waiting, measure)
+      == rows_ahead(rows, preferences, waiting + 1, measure)
+  }
+
+  if rows.size < rows_for_threads { return moves_from(rows, preferences) }
+
+  half = rows.size / 2
+  quarters = [
+    rows[..half / 2],
+    rows[half / 2..half],
+    rows[half..half + half / 2],
+    rows[half + half / 2..],
+  ]
+  var shares = parallel.map(quarters, quarter => moves_from(quarter, preferences))
+  var moves = shares.remove(0)
+  add_all(edit moves, shares.remove(0))
+  add_all(edit moves, shares.remove(0))
+  add_all(edit moves, shares.remove(0))
+  moves
+}
+
+fn add_all(edit moves: Moves, take others: Moves) {
+  from others
+  claim every preferences: List<Preference>, waiting: Count, measure: Measure {
+    all_ahead(moves, preferences, waiting, measure)
+      == all_ahead(old moves, preferences, waiting, measure)
+        + all_ahead(old others, preferences, waiting, measure)
+  }
+
+  spec entries = others.entry_list()
+  for done, (first, more) in take others.into_list() {
+    invariant every preferences: List<Preference>, waiting: Count, measure: Measure {
+      all_ahead(moves, preferences, waiting, measure)
+        == all_ahead(old moves, preferences, waiting, measure)
+          + entries_ahead(entries[..done], preferences, waiting, measure)
+    }
+
+    add_moves(edit moves, first, more)
+  }
+}
+
+fn add_moves(edit moves: Moves, first: Shelf, take more: List<Move>) {
+  from more
+  claim every preferences: List<Preference>, waiting: Count, measure: Measure {
+    all_ahead(moves, preferences, waiting, measure)
+      == all_ahead(old moves, preferences, waiting, measure)
+        + moves_ahead(old more, first, preferences, waiting, measure)
+  }
+
+  if edit moves.get(first) is some(known) { known.append(more) } else { moves[first] = more }
+}
+
+fn moves_from(rows: [Row], preferences: [Preference]) -> Moves {
+  from rows
+
+  claim every waiting: Count, measure: Measure {
+    all_ahead(result, preferences, waiting, measure)
+      == rows_ahead(rows, preferences, waiting + 1, measure)
+  }
+
+  var moves = Moves()
+  for done, row in rows {
+    invariant every waiting: Count, measure: Measure {
+      all_ahead(moves, preferences, waiting, measure)
+        == rows_ahead(rows[..done], preferences, waiting + 1, measure)
+    }
+
+    add_full_sales(edit moves, row, preferences)
+    add_last_sales(edit moves, row, preferences)
+    proof sales_cover_row(row, preferences)
+  }
+
+  moves
 }
 
 // Adds the moves of the customers who find all that they want of the first product.

@@ -35,3 +35,29 @@ test "rows give the same totals as scattered shelves" (
     in_rows = in_rows.after_customer(preferences)
   }
 }
+
+test "so do rows that are too many for one thread" {
+  var preferences = List<Preference>()
+  for favorite in 0..4 {
+    for quantity in [1, 4] {
+      preferences.push(Preference {
+        favorite,
+        quantity,
+        second_choice: (favorite + quantity % 3) % 4,
+        second_quantity: 3,
+        odds: 1 + favorite,
+      })
+    }
+  }
+
+  var scattered = Scattered([6, 11, 11, 11]), in_rows = Rows([6, 11, 11, 11])
+  for _ in 0..14 {
+    scattered = scattered.after_customer(preferences)
+    in_rows = in_rows.after_customer(preferences)
+  }
+
+  for id in 0..4 {
+    expect in_rows.total(preferences, :left_over(id))
+      == scattered.total(preferences, :left_over(id))
+  }
+}

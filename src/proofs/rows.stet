@@ -49,8 +49,16 @@ spec fn moves_ahead(
 }
 
 spec fn all_ahead(moves: Moves, preferences: [Preference], waiting: Int, measure: Measure) -> Int {
-  moves.entry_list()
-    .sum(entry => moves_ahead(entry.value, entry.key, preferences, waiting, measure))
+  entries_ahead(moves.entry_list(), preferences, waiting, measure)
+}
+
+spec fn entries_ahead(
+  entries: [MapEntry<Shelf, List<Move>>],
+  preferences: [Preference],
+  waiting: Int,
+  measure: Measure,
+) -> Int {
+  entries.sum(entry => moves_ahead(entry.value, entry.key, preferences, waiting, measure))
 }
 
 proof fn gathered(
@@ -67,7 +75,7 @@ proof fn gathered(
     }
 
   claim rows_ahead(rows, preferences, waiting, measure)
-    == entries.sum(entry => moves_ahead(entry.value, entry.key, preferences, waiting, measure))
+    == entries_ahead(entries, preferences, waiting, measure)
 
   if rows.size > 0 {
     gathered(rows[..rows.size - 1], entries[..entries.size - 1], preferences, waiting, measure)
