@@ -3,15 +3,14 @@ import big { Integer, power }
 import parallel
 import ./bakery { Bakery, Count, Crowd, Preference, ProductId, max_products }
 import ./counter { Fate, Group, Shelf }
-import ./forecast { all_mornings }
-import ./mixes { Mix, on_sale }
-import ./sequences { Measure, all_odds, members, members_of_crowds, over_sequences }
+import ./forecast
+import ./sequences { all_odds, members, members_of_crowds, over_sequences }
 import ./shelves { Shelves }
 
 part proofs/customers
 
-// Each Integer in a turnout is the numerator of a fraction over `denominator`.
-pub data Turnout { by_favorite: List<Headcount>, everyone: Headcount, denominator: Integer }
+// Each Integer in a turnout is the numerator of a fraction over its forecast's denominator.
+pub data Turnout { by_favorite: List<Headcount>, everyone: Headcount }
 
 // Average numbers of people.
 pub data Headcount {
@@ -31,13 +30,21 @@ pub spec fn expected(bakery: Bakery, opening: Shelf, favorite: ProductId, fate: 
 }
 
 // Every figure is what following each sequence of customers on its own would give.
-pub spec fn is_exact(bakery: Bakery, mix: Mix, turnout: Turnout) -> Bool {
-  turnout.denominator.value() == all_mornings(bakery)
-    and turnout.by_favorite.size == max_products
-    and (every id, count in turnout.by_favorite {
-      count.is_right(bakery, on_sale(bakery, mix), id)
-    })
+pub spec fn is_exact(bakery: Bakery, opening: Shelf, turnout: Turnout) -> Bool {
+  turnout.by_favorite.size == max_products
+    and (every id, count in turnout.by_favorite { count.is_right(bakery, opening, id) })
     and turnout.everyone.is_total_of(turnout.by_favorite)
+}
+
+// Everyone is counted once, under their own favorite, and has one fate.
+pub spec fn adds_up(bakery: Bakery, turnout: Turnout) -> Bool {
+  turnout.everyone.adds_up()
+    and turnout.everyone.came.value() == average_crowd(bakery)
+    and every id, count in turnout.by_favorite {
+      count.adds_up()
+        and count.came.value() * all_odds(bakery.preferences)
+          == average_crowd(bakery) * odds_for(bakery.preferences, id)
+    }
 }
 
 pub spec fn Headcount.is_right(self, bakery: Bakery, opening: Shelf, favorite: ProductId) -> Bool {
@@ -71,43 +78,77 @@ pub spec fn odds_for(preferences: [Preference], favorite: Int) -> Int {
   preferences.sum(each => if each.favorite == favorite { Int(each.odds) } else { 0 })
 }
 
-pub fn of_mix(bakery: Bakery, mix: Mix) -> Turnout {
-  require mixes.covers_orders(bakery, mix)
-  claim is_exact(bakery, mix, result)
-
-  // Everyone is counted once, and under their own favorite.
-  claim result.everyone.came.value() == average_crowd(bakery)
-  claim every id, count in result.by_favorite {
-    count.came.value() * all_odds(bakery.preferences)
-      == average_crowd(bakery) * odds_for(bakery.preferences, id)
-  }
-
-  by_favorite = headcounts(bakery, mixes.opening_shelf(bakery, mix))
-  proof everyone_is_counted(bakery, on_sale(bakery, mix))
-  prove every id, count in by_favorite {
-    count.came.value() == came_for(bakery, on_sale(bakery, mix), id)
-  }
-
-  Turnout {
-    everyone: total_of(by_favorite),
-    by_favorite,
-    denominator: forecast.common_denominator(bakery),
+// These are the groups' sizes among the first few customers of every crowd.
+pub spec fn are_sizes(bakery: Bakery, opening: Shelf, counted: Int, sizes: [Integer]) -> Bool {
+  sizes.size == group_count and every at, size in sizes {
+    size.value()
+      == members_of_crowds(bakery.crowds, bakery.preferences, opening, counted, group_at(at))
   }
 }
 
-fn headcounts(bakery: Bakery, opening: Shelf) -> List<Headcount> {
-  claim result.size == max_products,
-    every id, count in result { count.is_right(bakery, opening, id) }
+// The groups are numbered by favorite, and then by fate.
+const fates: [Fate; 4] = [:served, :switched, :short, :nothing]
+const group_count = 4 * max_products
 
-  groups = List.filled_by(4 * max_products, at => Group { favorite: at / 4, fate: fates[at % 4] })
-  sizes = group_sizes(bakery, opening, groups)
+fn group_at(at: Int) -> Group {
+  require 0 <= at < group_count
+
+  Group { favorite: at / 4, fate: fates[at % 4] }
+}
+
+pub fn before_opening(bakery: Bakery, opening: Shelf) -> List<Integer> {
+  claim are_sizes(bakery, opening, 0, result)
+
+  proof nobody_yet(bakery.crowds, bakery.preferences, opening)
+  List.filled(group_count, Integer.from_int(0))
+}
+
+// Counts the next customer of every crowd that has one. `shelves` are those that they may find.
+pub fn with_next(
+  bakery: Bakery,
+  opening: Shelf,
+  counted: Count,
+  sizes: [Integer],
+  shelves: Shelves,
+) -> List<Integer> {
+  proved require are_sizes(bakery, opening, counted, sizes)
+  proved require every group: Group {
+    shelves.ahead(bakery.preferences, 0, :next_joins(group))
+      == over_sequences(bakery.preferences, opening, counted, :next_joins(group))
+  }
+
+  claim are_sizes(bakery, opening, counted + 1, result)
+
+  seen = shelves.for_next_customer(bakery.preferences)
+  joining =
+    parallel.filled_by(group_count, at => seen.total(bakery.preferences, :next_joins(group_at(at))))
+  prove every at, total in joining {
+    total.value() == over_sequences(bakery.preferences, opening, counted, :next_joins(group_at(at)))
+  }
+
+  proof next_in_line(bakery, opening, counted)
+  preference_odds = bakery.total_preference_odds()
+  crowd_odds = bakery.odds_of_more_than(counted)
   List.filled_by(
-    max_products,
-    id => Headcount(sizes[4 * id], sizes[4 * id + 1], sizes[4 * id + 2], sizes[4 * id + 3]),
+    group_count,
+    at => sizes[at].mul_int(preference_odds).add(joining[at].mul_int(crowd_odds)),
   )
 }
 
-const fates: [Fate; 4] = [:served, :switched, :short, :nothing]
+pub fn at_closing(bakery: Bakery, opening: Shelf, sizes: [Integer]) -> Turnout {
+  proved require are_sizes(bakery, opening, bakery.largest_crowd(), sizes)
+  claim is_exact(bakery, opening, result), adds_up(bakery, result)
+
+  by_favorite = List.filled_by(
+    max_products,
+    id => Headcount(sizes[4 * id], sizes[4 * id + 1], sizes[4 * id + 2], sizes[4 * id + 3]),
+  )
+
+  proof everyone_is_counted(bakery, opening)
+  prove every id, count in by_favorite { count.is_right(bakery, opening, id) }
+  prove every id, count in by_favorite { count.came.value() == came_for(bakery, opening, id) }
+  Turnout { everyone: total_of(by_favorite), by_favorite }
+}
 
 fn Headcount.new(
   served: Integer,
@@ -138,49 +179,4 @@ fn total_of(counts: [Headcount]) -> Headcount {
   }
 
   total
-}
-
-// Returns each group's expected size, over the common denominator. It counts the first customer of
-// every crowd, then the second of those that have one, and so on.
-fn group_sizes(bakery: Bakery, opening: Shelf, groups: [Group]) -> List<Integer> {
-  claim result.size == groups.size
-  claim every at, group in groups {
-    result[at].value() == expected(bakery, opening, group.favorite, group.fate)
-  }
-
-  var shelves = Shelves(bakery, opening)
-  var sizes = List.filled(groups.size, Integer.from_int(0))
-  preference_odds = bakery.total_preference_odds()
-  proof nobody_yet(bakery.crowds, bakery.preferences, opening)
-  for counted in 0..bakery.largest_crowd() {
-    invariant sizes.size == groups.size
-    invariant every at, group in groups {
-      sizes[at].value()
-        == members_of_crowds(bakery.crowds, bakery.preferences, opening, counted, group)
-    }
-
-    invariant every waiting: Count, measure: Measure {
-      if counted + waiting <= bakery.largest_crowd() {
-        shelves.ahead(bakery.preferences, waiting, measure)
-          == over_sequences(bakery.preferences, opening, counted + waiting, measure)
-      }
-    }
-
-    proof next_in_line(bakery, opening, counted)
-    seen = shelves.for_next_customer(bakery.preferences)
-    joining = parallel.map(groups, group => seen.total(bakery.preferences, :next_joins(group)))
-    prove every at, group in groups {
-      joining[at].value()
-        == over_sequences(bakery.preferences, opening, counted, :next_joins(group))
-    }
-
-    odds = bakery.odds_of_more_than(counted)
-    sizes = List.filled_by(
-      groups.size,
-      at => sizes[at].mul_int(preference_odds).add(joining[at].mul_int(odds)),
-    )
-    shelves = shelves.after_customer(bakery.preferences)
-  }
-
-  sizes
 }

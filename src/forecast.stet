@@ -3,6 +3,7 @@ import big { Integer, power }
 import parallel
 import ./bakery { Bakery, Count, Crowd, Preference, ProductId }
 import ./counter { Shelf, Stock }
+import ./customers { Turnout }
 import ./mixes { Mix }
 import ./ranking
 import ./sequences { Measure, all_odds, over_crowds, over_sequences }
@@ -16,6 +17,7 @@ pub data Forecast {
   mix: Mix,
   outlooks: List<Outlook>,  // by product
   profit_cents: Integer,
+  turnout: Turnout?,  // if it was asked for
   denominator: Integer,
 }
 
@@ -41,10 +43,18 @@ pub spec fn expected(bakery: Bakery, opening: Shelf, measure: Measure) -> Int {
 pub spec fn is_exact(bakery: Bakery, forecast: Forecast) -> Bool {
   forecast.denominator.value() == all_mornings(bakery)
     and are_exact(bakery, forecast.mix, forecast.outlooks)
+    and is_turnout(bakery, mixes.on_sale(bakery, forecast.mix), forecast.turnout)
     and forecast.profit_cents.value() == range_list(0, bakery.products.size).sum(
       id => forecast.outlooks[id].sold.value() * bakery.products[id].price.units
         - all_mornings(bakery) * forecast.mix[id] * bakery.products[id].tray_cost.units
     )
+}
+
+pub spec fn is_turnout(bakery: Bakery, opening: Shelf, turnout: Turnout?) -> Bool {
+  opaque
+  if turnout is some(people) {
+    customers.is_exact(bakery, opening, people) and customers.adds_up(bakery, people)
+  }
 }
 
 pub spec fn are_exact(bakery: Bakery, mix: Mix, outlooks: [Outlook]) -> Bool {
@@ -72,53 +82,73 @@ pub spec fn adds_up(bakery: Bakery, forecast: Forecast) -> Bool {
     }
 }
 
-pub fn of_mix(bakery: Bakery, mix: Mix) -> Forecast {
+pub fn of_mix(bakery: Bakery, mix: Mix, with_turnout: Bool = false) -> Forecast {
   require mixes.covers_orders(bakery, mix)
   claim result.mix == mix, is_exact(bakery, result), adds_up(bakery, result)
   claim result.profit_cents.value() == ranking.profit_of(bakery, mix)
+  claim (result.turnout is not none) == with_turnout
 
   denominator = common_denominator(bakery)
-  outlooks = outlooks_of(bakery, mix)
+  (outlooks, turnout) = outlooks_of(bakery, mix, with_turnout)
   proof exact_outlooks_balance(bakery, mix, outlooks)
-  Forecast { mix, outlooks, profit_cents: profit(bakery, mix, outlooks, denominator), denominator }
+  Forecast {
+    mix,
+    outlooks,
+    profit_cents: profit(bakery, mix, outlooks, denominator),
+    turnout,
+    denominator,
+  }
 }
 
-pub fn common_denominator(bakery: Bakery) -> Integer {
+fn common_denominator(bakery: Bakery) -> Integer {
   claim result.value() == all_mornings(bakery), result.value() > 0
 
   all_sequences = Integer.from_int(bakery.total_preference_odds()).pow(bakery.largest_crowd())
   all_sequences.mul_int(bakery.total_crowd_odds())
 }
 
-fn outlooks_of(bakery: Bakery, mix: Mix) -> List<Outlook> {
+fn outlooks_of(bakery: Bakery, mix: Mix, with_turnout: Bool) -> (List<Outlook>, Turnout?) {
   require mixes.covers_orders(bakery, mix)
-  claim are_exact(bakery, mix, result)
+  claim are_exact(bakery, mix, result.0)
+  claim is_turnout(bakery, mixes.on_sale(bakery, mix), result.1),
+    (result.1 is not none) == with_turnout
 
   var measures = List<Measure>()
   for id, product in bakery.products {
     measures.extend([:sold(id, baked: mix[id] * product.tray_size), :left_over(id), :sold_out(id)])
   }
 
-  totals = totals_at_closing(bakery, mixes.opening_shelf(bakery, mix), measures)
-  List.filled_by(bakery.products.size, id => Outlook {
+  (totals, turnout) =
+    totals_at_closing(bakery, mixes.opening_shelf(bakery, mix), measures, with_turnout)
+  outlooks = List.filled_by(bakery.products.size, id => Outlook {
     baked: mix[id] * bakery.products[id].tray_size,
     sold: totals[3 * id],
     left_over: totals[3 * id + 1],
     sell_out_chance: totals[3 * id + 2],
   })
+
+  (outlooks, turnout)
 }
 
 // Returns each measure's expected value at closing time, over the common denominator. Each crowd is
-// the start of the larger ones, so one walk serves them all.
-fn totals_at_closing(bakery: Bakery, opening: Shelf, measures: [Measure]) -> List<Integer> {
-  claim result.size == measures.size
-  claim every at, measure in measures { result[at].value() == expected(bakery, opening, measure) }
+// the start of the larger ones, so one walk serves them all, and the turnout too.
+fn totals_at_closing(
+  bakery: Bakery,
+  opening: Shelf,
+  measures: [Measure],
+  with_turnout: Bool,
+) -> (List<Integer>, Turnout?) {
+  claim result.0.size == measures.size
+  claim every at, measure in measures { result.0[at].value() == expected(bakery, opening, measure) }
+  claim is_turnout(bakery, opening, result.1), (result.1 is not none) == with_turnout
 
+  var people = customers.before_opening(bakery, opening)
   var shelves = Shelves(bakery, opening)
   var totals = List.filled(measures.size, Integer.from_int(0))
   add_closing(edit totals, measures, shelves, bakery.preferences, bakery.odds_of_crowd(0))
   proof next_crowd(bakery, opening, 0)
   for served in 0..bakery.largest_crowd() {
+    invariant if with_turnout { customers.are_sizes(bakery, opening, served, people) }
     invariant totals.size == measures.size
     invariant every at, measure in measures {
       totals[at].value() == over_crowds(bakery.crowds, bakery.preferences, opening, served, measure)
@@ -129,6 +159,10 @@ fn totals_at_closing(bakery: Bakery, opening: Shelf, measures: [Measure]) -> Lis
         shelves.ahead(bakery.preferences, waiting, measure)
           == over_sequences(bakery.preferences, opening, served + waiting, measure)
       }
+    }
+
+    if with_turnout {
+      people = customers.with_next(bakery, opening, served, people, shelves)
     }
 
     proof next_crowd(bakery, opening, served + 1)
@@ -145,7 +179,7 @@ fn totals_at_closing(bakery: Bakery, opening: Shelf, measures: [Measure]) -> Lis
     )
   }
 
-  totals
+  (totals, if with_turnout { customers.at_closing(bakery, opening, people) } else { none })
 }
 
 // Adds the mornings that end with these shelves, which have these odds of being the last.

@@ -3,7 +3,6 @@ import cli
 import io
 import system
 import ./bakery_file
-import ./customers
 import ./mixes
 import ./planner
 import ./report
@@ -20,11 +19,8 @@ Options is cli.Cli { file as "FILE" }
 
 fn recommendation(options: Options) -> Text {
   bakery = bakery_file.parse(io.reader_or_stdin(options.file?.path()).read_all())
-  precision: report.Precision = if options.exact { :exact } else { :rounded }
-  plan = planner.recommend(bakery)
-  text = report.text(bakery, plan, precision)
-  if not options.customers { return text }
-  "{text}\n{report.customers_table(bakery, customers.of_mix(bakery, plan.mix), precision)}"
+  plan = planner.recommend(bakery, with_turnout: options.customers)
+  report.text(bakery, plan, if options.exact { :exact } else { :rounded })
 }
 
 fn stop(exit_code: u8, message: Str) -> u8 {

@@ -13,12 +13,14 @@ part proofs/planner
 // How many mixes are forecast side by side, to find a profit that the others have to reach.
 const first_round = 4
 
-pub fn recommend(bakery: Bakery) -> Forecast {
+pub fn recommend(bakery: Bakery, with_turnout: Bool = false) -> Forecast {
   // The mix fits the oven and covers the standing orders, and there's one whenever that's possible.
   claim if succeeds { mixes.is_allowed(bakery, result.mix) }
   claim if succeeds {
     forecast.is_exact(bakery, result) and forecast.adds_up(bakery, result)
   }
+
+  claim if succeeds { (result.turnout is not none) == with_turnout }
 
   // No other mix that the baker could bake earns more, or wins a tie with it.
   claim if succeeds {
@@ -37,7 +39,7 @@ pub fn recommend(bakery: Bakery) -> Forecast {
   limits = tray_limits.most_worth_baking(bakery)
   candidates = mixes.candidates(bakery, limits)
   contenders = shortlist.contenders(bakery, candidates)
-  best = best_contender(bakery, contenders)
+  best = best_contender(bakery, contenders, with_turnout)
   prove every mix in candidates { is_no_worse(bakery, best.mix, mix) }
   prove every rival: Mix {
     if mixes.is_allowed(bakery, rival) { is_no_worse(bakery, best.mix, rival) }
@@ -49,16 +51,16 @@ pub fn recommend(bakery: Bakery) -> Forecast {
 }
 
 // Forecasts the contenders with the highest ceilings, and then only those that might still win.
-fn best_contender(bakery: Bakery, contenders: [Mix]) -> Forecast {
+fn best_contender(bakery: Bakery, contenders: [Mix], with_turnout: Bool) -> Forecast {
   require contenders.size > 0
   proved require every mix in contenders { mixes.is_allowed(bakery, mix) }
-  claim is_best_among(bakery, result, contenders)
+  claim is_best_among(bakery, result, contenders), (result.turnout is not none) == with_turnout
 
-  if contenders.size <= first_round { return best_forecast(bakery, contenders) }
+  if contenders.size <= first_round { return best_forecast(bakery, contenders, with_turnout) }
 
   prospects = ceilings.ranked(bakery, contenders)
   first = prospects[..first_round].map(each => each.mix)
-  leader = best_forecast(bakery, first)
+  leader = best_forecast(bakery, first, with_turnout)
   rivals = prospects[first_round..]
     .filter(each => each.ceiling.compare(leader.profit_cents) >= 0)
     .map(each => each.mix)
@@ -70,14 +72,14 @@ fn best_contender(bakery: Bakery, contenders: [Mix]) -> Forecast {
   prove contenders.has(leader.mix)
   prove every mix in rivals { contenders.has(mix) }
   if rivals.is_empty() { return leader }
-  best_of(bakery, [leader, best_forecast(bakery, rivals)])
+  best_of(bakery, [leader, best_forecast(bakery, rivals, with_turnout)])
 }
 
-fn best_forecast(bakery: Bakery, chosen: [Mix]) -> Forecast {
+fn best_forecast(bakery: Bakery, chosen: [Mix], with_turnout: Bool) -> Forecast {
   require chosen.size > 0
-  claim is_best_among(bakery, result, chosen)
+  claim is_best_among(bakery, result, chosen), (result.turnout is not none) == with_turnout
 
-  best_of(bakery, parallel.map(chosen, mix => forecast.of_mix(bakery, mix)))
+  best_of(bakery, parallel.map(chosen, mix => forecast.of_mix(bakery, mix, with_turnout)))
 }
 
 // The plan is a true forecast of one of these mixes, and none of the others is better.

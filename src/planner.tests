@@ -95,7 +95,7 @@ test "the ceilings lose nothing when every mix is a contender" (sketch: Sketch) 
   var shop = sketch.build()
   shop.oven_space += 2
   candidates = mixes.candidates(shop, samples.no_limits)
-  expect best_contender(shop, candidates) == best_forecast(shop, candidates)
+  expect best_contender(shop, candidates, true) == best_forecast(shop, candidates, true)
 }
 
 // Nobody comes and trays are free, so every mix and every ceiling earns 0.
@@ -103,7 +103,8 @@ test "a mix whose ceiling only equals the leader's profit may still win the tie"
   var shop = Bakery { ..corner_bakery(), oven_space: 2, products: plain_products() }
   shop.crowds = [Crowd { customers: 0, odds: 1 }]
   for edit product in shop.products { product.tray_cost = 0 }
-  expect best_contender(shop, mixes.candidates(shop, samples.no_limits).reversed()).mix == [0; 4]
+  expect best_contender(shop, mixes.candidates(shop, samples.no_limits).reversed(), false).mix
+    == [0; 4]
 }
 
 // The proofs say nothing of a run that panics, as it would if an amount didn't fit its scale.

@@ -23,7 +23,7 @@ pub fn text(bakery: Bakery, plan: Forecast, precision: Precision) -> Text {
   space = mixes.space_used(bakery, plan.mix)
   table = unicode.format_table(rows, [:left, :right, :right, :right, :right, :right, :right])
   profit = amount(plan.profit_cents, plan.denominator.mul_int(100), precision)
-  """
+  summary = """
     Bake {trays}, using {space} of {bakery.oven_space} oven spaces.
 
     {table}
@@ -31,15 +31,22 @@ pub fn text(bakery: Bakery, plan: Forecast, precision: Precision) -> Text {
     Sold and left over are averages, and sold includes the standing orders.
 
     """
+  turnout = plan.turnout else return summary
+  "{summary}\n{customers_table(bakery, turnout, plan.denominator, precision)}"
 }
 
-pub fn customers_table(bakery: Bakery, turnout: Turnout, precision: Precision) -> Text {
+fn customers_table(
+  bakery: Bakery,
+  turnout: Turnout,
+  denominator: Integer,
+  precision: Precision,
+) -> Text {
   var rows: List<List<Text>> = [["Favorite", "Came", "Served", "Switched", "Short", "Nothing"]]
   for id, product in bakery.products {
-    rows.push(headcount_row(product.name, turnout.by_favorite[id], turnout.denominator, precision))
+    rows.push(headcount_row(product.name, turnout.by_favorite[id], denominator, precision))
   }
 
-  rows.push(headcount_row("Everyone", turnout.everyone, turnout.denominator, precision))
+  rows.push(headcount_row("Everyone", turnout.everyone, denominator, precision))
   unicode.format_table(rows, [:left, :right, :right, :right, :right, :right])
 }
 
