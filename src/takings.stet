@@ -314,6 +314,10 @@ simd fn update_row(edit cents: [F64], row: Row) {
   proved require reads_downward(row)
   claim is_updated(old cents, row, 0, cents)
 
+  // The emptiest shelves read the first cells of many rows, so fetch those for the next row but
+  // one.
+  for start in row.after_sale { cents.prefetch(start - 2 * row.size) }
+
   spec before = cents[..]
   var stock = row.size
   update_plenty<16>(edit cents, row, edit stock, proof_only(before))
