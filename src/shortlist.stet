@@ -17,6 +17,9 @@ part proofs/shortlist
 // Averaging over the crowds may slip twice more for each customer.
 fn slips_per_customer(bakery: Bakery) -> Int { takings.slips_per_customer(bakery) + 2 }
 
+// About this many of the table's cells can be updated in the time of one of a forecast's moves.
+const cells_per_move = 50.0
+
 // The exact expected profit, in grains, lies between these.
 data Bounds { low: i128, high: i128 }
 
@@ -36,6 +39,8 @@ pub fn contenders(bakery: Bakery, candidates: [Mix]) -> List<Mix> {
   claim every mix in candidates {
     result.has(mix) or any rival in result { profit_of(bakery, rival) > profit_of(bakery, mix) }
   }
+
+  if is_quicker_to_forecast(bakery, candidates) { return copy candidates }
 
   bounds = profit_bounds(bakery, candidates)
   leader = bounds.find_max_by(each => each.low) else panic("there's a candidate")
@@ -59,6 +64,19 @@ pub fn contenders(bakery: Bakery, candidates: [Mix]) -> List<Mix> {
   }
 
   kept
+}
+
+// The table has every shelf that any mix could open with or sell down to. A few customers who buy
+// in bulk reach so few of those that it's quicker to forecast every mix, and the table may not even
+// fit in memory.
+fn is_quicker_to_forecast(bakery: Bakery, candidates: [Mix]) -> Bool {
+  // A forecast meets about one shelf for each way to pick that many customers, or fewer.
+  crowd = F64(bakery.largest_crowd())
+  var shelves = 1.0
+  for kinds in 1..=bakery.preferences.size { shelves *= (crowd + F64(kinds)) / F64(kinds) }
+
+  moves = F64(candidates.size) * shelves * F64(bakery.preferences.size)
+  moves * cells_per_move < takings.size_for(bakery, candidates) * crowd
 }
 
 fn profit_bounds(bakery: Bakery, candidates: [Mix]) -> List<Bounds> {

@@ -165,6 +165,18 @@ fn Span.start_of(self, shelves: Int) -> Size {
   @start
 }
 
+// Returns roughly how many shelves the table for these mixes would have.
+pub fn size_for(bakery: Bakery, candidates: [Mix]) -> F64 {
+  most_sales = most_sales_of(bakery, candidates)
+  var in_all = 1.0, per_mix = 1.0
+  for id, product in bakery.products {
+    in_all *= F64(most_sales[id] + 1)
+    per_mix *= F64(min(product.tray_size, most_sales[id] + 1))
+  }
+
+  min(in_all, per_mix * F64(candidates.size))
+}
+
 // Returns the most of each product that any of these mixes could sell at the counter.
 fn most_sales_of(bakery: Bakery, candidates: [Mix]) -> Shelf {
   var most: Shelf = [0; max_products]
