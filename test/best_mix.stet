@@ -1,4 +1,4 @@
-// Checks that the built program finds the best mix in good time on mornings of a real size: two
+// Checks that the built program finds the best mix in good time on mornings of a real size: some
 // that the other scripts pin, and generated ones. Given a file, it checks just that one. It uses
 // none of the program's code.
 import error
@@ -10,8 +10,10 @@ import ./reference { Bakery, Crowd, Preference, Product, Trays }
 
 const padaria: [u8] = embed "../examples/padaria.json"
 const busy: [u8] = embed "busy.json"
+const by_the_bag: [u8] = embed "../examples/by_the_bag.json"
 const generated_count = 24
 const sold_out_count = 8
+const in_bags_count = 12
 
 // None of these mornings should take more than a few seconds.
 const time_limit = 1m
@@ -30,6 +32,22 @@ fn main() {
     ..json.decode_strict<Bakery>(busy),
     oven_space: 11,
   })
+
+  // About 60 people want about 200 items.
+  check("by_the_bag.json with twice the crowd", Bakery {
+    ..json.decode_strict<Bakery>(by_the_bag),
+    oven_space: 24,
+    crowds: [
+      Crowd { customers: 50, odds: 1 },
+      Crowd { customers: 60, odds: 2 },
+      Crowd { customers: 70, odds: 1 },
+    ],
+  })
+
+  for seed in 0..in_bags_count {
+    var rng = random.new(seed)
+    check("in bags, seed {seed}", in_bags(edit rng))
+  }
 
   for seed in 0..generated_count {
     var rng = random.new(seed)
@@ -134,6 +152,20 @@ fn sold_out(edit rng: Rng) -> Bakery {
   }
 
   for edit crowd in bakery.crowds { crowd.customers += 200 }
+
+  bakery
+}
+
+// Up to 60 customers take up to 6 items each, and now and then 50.
+fn in_bags(edit rng: Rng) -> Bakery {
+  var bakery = generated(edit rng)
+  for edit crowd in bakery.crowds { crowd.customers /= 2 }
+  for edit preference in bakery.preferences {
+    preference.quantity = rng.between(1, if rng.chance(0.1) { 50 } else { 6 })
+    if preference.second_choice is not none and rng.chance(0.7) {
+      preference.second_quantity = rng.between(1, if rng.chance(0.1) { 50 } else { 6 })
+    }
+  }
 
   bakery
 }

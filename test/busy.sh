@@ -37,3 +37,8 @@ END
 "$PROGRAM" huge.json > out
 grep -qxF "Bake 4 trays, using 4 of $max oven spaces." out
 grep -qxF "Expected profit: 2000000016000000000.00" out
+
+# If they take 50 each, they pay 10^12.
+sed 's/"favorite"/"quantity": 50, &/g' huge.json | "$PROGRAM" --customers > out
+grep -qxF "Expected profit: 2000000996000000000.00" out
+grep -qx "Everyone *20.00 *20.00 *0.00 *0.00 *0.00" out

@@ -17,7 +17,14 @@ pub data Product {
 }
 
 pub data Crowd { customers: Int, odds: Int }
-pub data Preference { favorite: Text, second_choice: Text?, odds: Int }
+
+pub data Preference {
+  favorite: Text,
+  quantity: Int = 1,
+  second_choice: Text?,
+  second_quantity: Int? = none,
+  odds: Int,
+}
 
 pub data Bakery {
   oven_space: Int,
@@ -52,14 +59,28 @@ pub fn mixes_that_may_earn(bakery: Bakery, profit: F64) -> List<Trays> {
 
 // What a product earns if it's sold to everyone who would have it, while it lasts.
 fn profit_alone(bakery: Bakery, product: Product, trays: Int) -> F64 {
-  wanted = bakery.preferences
-    .filter(each => each.favorite == product.name or each.second_choice == product.name)
-    .sum(each => bakery.chance_of(each))
+  var wishes = List<(F64, Int)>()  // a chance, and a number of items
+  for each in bakery.preferences {
+    items = if each.favorite == product.name {
+      each.quantity
+    } else if each.second_choice == product.name {
+      each.second_items(each.quantity)
+    } else {
+      0
+    }
+
+    wishes.push((bakery.chance_of(each), items))
+  }
 
   var sold = List.filled(on_sale(product, trays) + 1, 0.0), average = 0.0  // by stock
   for customers in 1..=bakery.largest_crowd() {
     for stock in reverse 1..sold.size {
-      sold[stock] = wanted * (1.0 + sold[stock - 1]) + (1.0 - wanted) * sold[stock]
+      var items_sold = 0.0
+      for (chance, items) in wishes {
+        items_sold += chance * (F64(min(items, stock)) + sold[max(stock - items, 0)])
+      }
+
+      sold[stock] = items_sold
     }
 
     average += bakery.chance_of_crowd(customers) * sold[on_sale(product, trays)]
@@ -112,9 +133,12 @@ fn Shelves.follow(edit self, bakery: Bakery) -> List<u32> {
 
   var after_visit = List<u32>(), at = 0
   while at < @all.size {
-    for choices in wishes {
+    for kind, [favorite, second] in wishes {
+      preference = bakery.preferences[kind]
       var shelf = copy @all[at]
-      if choices.first_where(id => shelf[id] > 0) is some(id) { shelf[id] -= 1 }
+      missing = max(preference.quantity - shelf[favorite], 0)
+      shelf[favorite] -= u16(preference.quantity - missing)
+      shelf[second] -= u16(min(preference.second_items(missing), shelf[second]))
       after_visit.push(@position(shelf))
     }
 
@@ -148,6 +172,13 @@ fn on_sale(product: Product, trays: Int) -> Int {
 
 fn before_opening(product: Product, trays: Int) -> F64 {
   F64(product.price * product.standing_order - product.tray_cost * trays)
+}
+
+// How many of the second choice make up for these missing items. `round` takes a half up.
+fn Preference.second_items(self, missing: Int) -> Int {
+  if @second_choice is none { return 0 }
+  share = F64(missing * (@second_quantity else @quantity)) / F64(@quantity)
+  share.round().to_int() else panic("it's at most 50")
 }
 
 fn Bakery.largest_crowd(self) -> Int {
