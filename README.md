@@ -19,33 +19,52 @@ prints
     Expected profit: 150.47
     Sold and left over are averages, and sold includes the standing orders.
 
+`--customers` adds a table of what becomes of the people at the counter, on average:
+
+    Favorite        Came  Served  Switched  Short  Nothing
+    pão de queijo  24.00   21.87      0.67   0.00     1.46
+    pão francês    18.00   16.82      0.00   0.00     1.18
+    sonho          12.00   10.32      0.51   0.00     1.17
+    broa            6.00    0.00      5.61   0.00     0.39
+    Everyone       60.00   49.00      6.79   0.00     4.20
+
+Of those who came for a product, Served got their whole quantity of it, Switched bought some of
+their second choice, Short got part of their quantity and nothing else, and Nothing bought nothing.
+
 With `--exact`, the figures are fractions, which can be very long. With no file, or `-`, it reads
 standard input. It exits with 1 if the standing orders don't fit the oven, with 2 for a mistake in
 the file or the command line, and with 3 if its output was lost.
 
 ## Describing your bakery
-Copy [examples/padaria.json](examples/padaria.json), and change the numbers.
+Copy [examples/padaria.json](examples/padaria.json), and change the numbers. In
+[examples/by_the_bag.json](examples/by_the_bag.json), people buy several items each.
 
 | Field | Meaning |
 |-|-|
 | `oven_space` | The room for all of the morning's trays, in any unit. |
 | `products` | Three or four. Each has a `name`, a `tray_size` in items, a `tray_cost`, and the `price` of one item. It may have a `tray_space` (1 if left out) and a `standing_order` in items (0). |
 | `crowds` | How many `customers` may come to the counter, with the `odds` of each crowd. |
-| `preferences` | The kinds of customer. Each has a `favorite` and its `odds`, and a `second_choice` unless they'd rather leave. |
+| `preferences` | The kinds of customer. Each has a `favorite` and its `odds`, and a `second_choice` unless they'd rather leave. It may have a `quantity` of the favorite (1 if left out), and a `second_quantity` that they'd take in place of all of that (the same as `quantity`). Both are from 1 to 50. |
 
 Money has up to two decimal places, and every other number is whole. Odds are relative to the others
-in their list, so 1 and 3 mean the same as 25 and 75. Each customer buys one item at most, and
-leftovers are worth nothing. [NOTES.md](NOTES.md) has the smaller rules.
+in their list, so 1 and 3 mean the same as 25 and 75. Crowds count people. Someone who wants 6
+rolls or else 1 broa takes 3 rolls and a broa if 3 rolls are left, and just the rolls if 4 are left.
+Leftovers are worth nothing. [NOTES.md](NOTES.md) has the smaller rules.
 
 ## How it works
 1. It lists the mixes that fit, without trays that could never pay (src/tray_limits.stet, src/mixes.stet).
-2. It estimates their profits in floats, and drops those that lose by more than rounding could explain (src/shortlist.stet).
+2. It estimates their profits in floats, and drops those that lose by more than rounding could explain (src/shortlist.stet). It skips this if so few customers come that it would be slower than step 4.
 3. If more than four are left, it forecasts the four most promising, and drops those that couldn't match the best of these even if each product had the counter to itself (src/ceilings.stet, src/planner.stet).
-4. For each that's left, it follows the shelf through every sequence of customers, merging equal shelves, in integers of any size (src/shelves.stet, src/forecast.stet). The best of these is printed.
+4. For each that's left, it follows the shelf through every sequence of customers, merging equal shelves, in integers of any size (src/shelves.stet, src/forecast.stet). The same walk counts the customers (src/customers.stet). The best of these is printed.
 
-Time grows steeply with the crowd. With four products and a roomy oven, mornings of up to 120, 200,
-300 and 400 customers took 1 s, 6 s, 40 s and 160 s, and the last took 1.6 GB. Each near tie that
-step 3 can't settle takes about that long again.
+Time grows steeply with the number of items that are wanted. With four products, a roomy oven and one
+item each, mornings of up to 120, 200 and 300 customers took 0.5 s, 6 s and 37 s, and 400 take
+minutes and over a gigabyte. Each near tie that step 3 can't settle takes about that long again.
+
+With about 60 people who want about 200 items, examples/by_the_bag.json took 2 s on four cores. The
+slowest such mornings that we tried spread those items evenly over the products, and took 13 to 43 s
+and up to 1.8 GB. Large second quantities in a roomy oven take longer and more memory, since more
+trays might then pay.
 
 Give every tray its real cost. If trays are free and the oven is roomy, a spare one changes the
 profit by almost nothing, and very many mixes nearly tie. With all four costs at 0, the 120-customer
@@ -56,21 +75,26 @@ Proved of the recommendation, for any bakery:
 - The mix is whole trays, fits the oven and covers the standing orders. It's refused only if no mix could.
 - No other such mix earns more on average. Of those that earn the same, it takes the least oven space, and then has the fewest trays of the products listed first. The proof covers steps 1 to 3, and the rounding of every float.
 - Standing orders are set aside before the counter opens.
-- A customer takes their favorite if it's there, else their second choice if that's there, and else leaves.
+- A customer takes all they can of their favorite, up to their quantity. For what's missing, they take its share of their second quantity, to the nearest item with a half going up, or all that's left of their second choice. They take nothing else.
 - Expected sales, leftovers and profit, and each chance of selling out, are exactly what following every sequence of customers on its own would give.
 - For every product, expected sales and leftovers add up exactly to the amount baked.
+- With `--customers`, the average numbers who are served, switch, go short and get nothing are exactly what following every sequence would give, and Everyone has their totals. The four add up exactly to Came. Everyone's Came is the average crowd, and a product's is its share of that by the odds.
 
 Proved of a product's row, before it's laid out in the table:
 - Its name, trays, items baked and standing order are that product's.
 - Without `--exact`, its sales and leftovers are the exact figures to the nearest hundredth, and as written they add up to what's baked.
 
+Proved of a row of `--customers`: without `--exact`, each figure that it's given is in its own
+column, to the nearest hundredth, with halves to even.
+
 src/sequences.stet and src/ranking.stet define what these claims mean by "every sequence" and "best".
 
-Checked on every run: that each shelf looked up in step 2's table is there, and any index or overflow
-that the compiler couldn't rule out. If a check failed, the program would stop with no report. The
+Checked on every run: that each shelf looked up in step 2's table is there, that no customer there
+has more outcomes than its rounding allows for, that each large sum fits the room made for it, and any
+index or overflow that the compiler couldn't rule out. If a check failed, the program would stop with no report. The
 proofs don't say that it never stops that way, or how long it takes.
 
 Only tested:
 - Reading the file.
-- The rest of the report: its layout and headings, the first line, the profit line, the "Sells out" column, and the fractions of `--exact`. On small generated bakeries, the whole report is compared with that of a model that plays every sequence for every mix.
-- That a run finishes. test/best_mix.stet gives the built program a minute for each of 26 mornings with up to 120 customers, and 8 where up to 320 customers buy all that a small oven bakes. It checks the mix and its profit against a separate calculation, in floats. slow/busy_is_best.sh, which the gate skips, does the same for a roomy oven.
+- The rest of the report: its layout and headings, the first line, the profit line, the "Sells out" column, which figures go in which row of `--customers`, and the fractions of `--exact`. On small generated bakeries, the whole report is compared with that of a model that plays every sequence for every mix.
+- That a run finishes. test/best_mix.stet gives the built program a minute for each of 26 mornings with up to 120 customers, 8 where up to 320 customers buy all that a small oven bakes, and 13 where up to 70 take several items each. It checks the mix and its profit against a separate calculation, in floats. slow/busy_is_best.sh, which the gate skips, does the same for a roomy oven. The gate also skips slow/even_bags.sh, which gives a minute to the 43 s morning above.
