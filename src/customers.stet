@@ -99,7 +99,6 @@ fn group_at(at: Int) -> Group {
 pub fn before_opening(bakery: Bakery, opening: Shelf) -> List<Integer> {
   claim are_sizes(bakery, opening, 0, result)
 
-  proof nobody_yet(bakery.crowds, bakery.preferences, opening)
   List.filled(group_count, Integer.from_int(0))
 }
 

@@ -52,7 +52,6 @@ pub fn Naturals.is_zero(self, at: Size) -> Bool {
   require at < @size
   claim if result { @value(at) == 0 }
 
-  proof zeros_are_zero(@limbs, at * @width, @width)
   @limbs[at * @width..][..@width].all(limb => limb == 0)
 }
 
@@ -62,17 +61,11 @@ pub inline fn Naturals.add(edit self, at: Size, other: Naturals, from: Size, fac
   claim @size == old @size, @value(at) == (old self).value(at) + factor * other.value(from)
   claim every each in 0..@size { each == at or @value(each) == (old self).value(each) }
 
-  spec before = @limbs
   add_multiple(
     edit @limbs[at * @width..][..@width],
     other.limbs[from * other.width..][..other.width],
     factor,
   )
-  prove every each in 0..@size {
-    each == at or value_in(@limbs, each * @width, @width) == value_in(before, each * @width, @width)
-  } by {
-    others_stay(before, @limbs, @width, at, each)
-  }
 }
 
 inline fn add_multiple(edit total: [u64], part: [u64], factor: Factor) {

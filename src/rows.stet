@@ -65,8 +65,6 @@ pub fn Rows.after_customer(self, preferences: [Preference]) -> Rows {
   prove every waiting: Count, measure: Measure {
     rows_ahead(rows, preferences, waiting, measure)
       == all_ahead(moves, preferences, waiting, measure)
-  } by {
-    gathered(rows, moves.entry_list(), preferences, waiting, measure)
   }
 
   // Rows that are near each other in order move to the same few rows, which stay in the cache.
@@ -139,12 +137,7 @@ fn moves_from(rows: [Row], preferences: [Preference]) -> Moves {
   }
 
   var moves = Moves()
-  for done, row in rows {
-    invariant every waiting: Count, measure: Measure {
-      all_ahead(moves, preferences, waiting, measure)
-        == rows_ahead(rows[..done], preferences, waiting + 1, measure)
-    }
-
+  for row in rows {
     add_full_sales(edit moves, row, preferences)
     add_last_sales(edit moves, row, preferences)
     proof sales_cover_row(row, preferences)
@@ -333,9 +326,7 @@ pub fn Rows.total(self, preferences: [Preference], measure: Measure) -> Integer 
   claim result.value() == @ahead(preferences, 0, measure)
 
   var total = Naturals.zeros(1, @all_sequences.magnitude.limbs.size + 1)
-  for done, row in @rows {
-    invariant total.size == 1, total.value(0) == rows_ahead(@rows[..done], preferences, 0, measure)
-
+  for row in @rows {
     spec before = total.value(0)
     for stock in row.lowest..row.end() {
       invariant total.size == 1,

@@ -59,8 +59,6 @@ inline fn Scattered.add(edit self, shelf: Shelf, weight: Naturals, factor: Facto
     @ahead(preferences, waiting, measure)
       == ahead_of(before.entry_list(), preferences, waiting, measure)
         + factor * weight.value(0) * over_sequences(preferences, shelf, waiting, measure)
-  } by {
-    cases before.has(shelf)
   }
 }
 

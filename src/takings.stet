@@ -339,8 +339,6 @@ simd fn update_row(edit cents: [F64], row: Row) {
 
   visits = row.habits.visits[..]
   while stock > 0 {
-    invariant stock <= row.size, is_updated(before, row, stock, cents)
-
     stock -= 1
     update_shelves<1>(
       edit cents,
@@ -365,8 +363,6 @@ inline fn update_plenty<n>(
   plenty = row.habits.visits.size - 1
   visit = row.habits.visits[plenty]
   while stock >= plenty + n {
-    invariant stock <= row.size, is_updated(before, row, stock, cents)
-
     stock -= n
     update_shelves<n>(edit cents, row, visit, stock, before)
   }
@@ -394,7 +390,6 @@ inline fn update_shelves<n>(
     from = row.after_sale[step.sale] + stock - step.first_items
     for line in 0..n / 8 { cents.prefetch(from + 8 * line - read_ahead) }
     rest = cents[from..][..n]
-    prove every at in 0..n { identical(rest[at], source(before, row, step, stock + at)) }
     for at in 0..n { sums[at] += step.chance * rest[at] }
   }
 

@@ -36,7 +36,6 @@ pub proof fn same_fates(preferences: [Preference], most: Basket, a: Shelf, b: Sh
   }
 
   same_baskets(preferences, most, a, b)
-  prove every each in preferences { fate_of(each, a) == fate_of(each, b) }
 }
 
 // A sum over the next customer's preferences can be taken over what they do instead.

@@ -1,13 +1,5 @@
 part of customers
 
-proof fn nobody_yet(crowds: [Crowd], preferences: [Preference], opening: Shelf) {
-  claim every group: Group {
-    members_of_crowds(crowds, preferences, opening, 0, group) == 0
-  }
-
-  if crowds.size > 0 { nobody_yet(crowds[..crowds.size - 1], preferences, opening) }
-}
-
 // `members` takes the first customer off the line, but it's the same to add one at the back.
 proof fn one_more_behind(preferences: [Preference], shelf: Shelf, customers: Int, group: Group) {
   require customers >= 0
@@ -53,8 +45,6 @@ proof fn one_more_behind_leaders(
   if leaders.last() is some(leader) {
     one_more_behind_leaders(leaders[..leaders.size - 1], preferences, shelf, behind, group)
     one_more_behind(preferences, sequences.after_visit(leader, shelf), behind, group)
-    prove power(all_odds(preferences), behind + 1)
-      == power(all_odds(preferences), behind) * all_odds(preferences)
   }
 }
 
@@ -144,10 +134,6 @@ proof fn fans_are_counted(preferences: [Preference], shelf: Shelf, customers: In
 
   if customers > 0 {
     leaders_are_counted(preferences, preferences, shelf, customers - 1, id)
-    prove fans(preferences, shelf, customers, id)
-      == fans_led_by(preferences, preferences, shelf, customers - 1, id)
-    prove power(all_odds(preferences), customers)
-      == power(all_odds(preferences), customers - 1) * all_odds(preferences)
   }
 }
 
@@ -176,8 +162,6 @@ proof fn leaders_are_counted(
       == fans_led_by(others, preferences, shelf, behind, id)
         + own * whole
         + leader.odds * fans(preferences, rest, behind, id)
-    prove odds_for(leaders, id) == odds_for(others, id) + own
-    prove all_odds(leaders) == all_odds(others) + leader.odds
   }
 }
 

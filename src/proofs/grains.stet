@@ -9,7 +9,6 @@ proof fn conversion_slips(cents: Int, scale: Scale) {
   claim -slip <= blocks_in(F64(cents), scale) * block - cents * scale <= slip
 
   blocks = cents * scale / block
-  prove 0 <= blocks <= 3_500_000_000_000_000_000
   product_slips(cents, scale, blocks)
 }
 

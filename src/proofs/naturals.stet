@@ -5,27 +5,6 @@ proof fn zeros_are_zero(limbs: [u64], start: Int, width: Int) {
       and limbs[start..start + width].all(limb => limb == 0) {
     value_in(limbs, start, width) == 0
   }
-
-  if 0 <= start <= start + width <= limbs.size
-      and limbs[start..start + width].all(limb => limb == 0) {
-    big.value_of_zeros(limbs[start..start + width])
-  }
-}
-
-proof fn others_stay(before: [u64], after: [u64], width: Size, at: Size, other: Int) {
-  require after.size == before.size
-  require every cell, limb in before {
-    at * width <= cell < at * width + width or after[cell] == limb
-  }
-
-  claim other == at
-    or value_in(after, other * width, width) == value_in(before, other * width, width)
-
-  start = other * width
-  if other != at and 0 <= start and start + width <= before.size {
-    prove start + width <= at * width or at * width + width <= start
-    prove after[start..start + width] == before[start..start + width]
-  }
 }
 
 // The lowest limbs have had their share of the multiple added, and the others are as they were.

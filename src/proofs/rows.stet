@@ -61,27 +61,6 @@ spec fn entries_ahead(
   entries.sum(entry => moves_ahead(entry.value, entry.key, preferences, waiting, measure))
 }
 
-proof fn gathered(
-  rows: [Row],
-  entries: [MapEntry<Shelf, List<Move>>],
-  preferences: [Preference],
-  waiting: Count,
-  measure: Measure,
-) {
-  require rows.size == entries.size,
-    every at, entry in entries {
-      rows[at].ahead(preferences, waiting, measure)
-        == moves_ahead(entry.value, entry.key, preferences, waiting, measure)
-    }
-
-  claim rows_ahead(rows, preferences, waiting, measure)
-    == entries_ahead(entries, preferences, waiting, measure)
-
-  if rows.size > 0 {
-    gathered(rows[..rows.size - 1], entries[..entries.size - 1], preferences, waiting, measure)
-  }
-}
-
 spec fn grows_at(before: Row, after: Row, stock: Int, extra: Int) -> Bool {
   after.first == before.first
     and after.lowest == before.lowest
@@ -283,8 +262,6 @@ proof fn visits_split(
   if to > max(row.lowest, basket[0]) {
     visits_split(row, to - 1, leader, preferences, waiting, measure)
     prove basket_of(leader, stocked(row.first, to - 1)) == basket
-    prove after_visit(leader, stocked(row.first, to - 1))
-      == stocked(without(stocked(row.first, basket[0]), basket), to - 1 - basket[0])
   }
 }
 

@@ -95,7 +95,6 @@ proof fn adds_crowd(
   odds = forecast.odds_of_size(bakery.crowds, served + 1)
   so_far = widened(bakery, opening, served)
   share = takings.target_of(bakery, opening, served + 1)
-  worth.crowd_odds_grow(bakery.crowds, served + 1)
   worth.ignores_surplus(bakery, counter.most_taken(bakery.preferences), kept, opening, served + 1)
   prove is_near(estimate, scale, share)
   takings.target_fits(bakery, opening, served + 1)

@@ -67,10 +67,7 @@ proof fn adds_row(
 
   longer = shelves + row_shelves(row.first, row.size)
   habits_alike(bakery, seen, row.first, row.habits)
-  prove has_row(longer, row.start, row.size, row.first)
   prove all_found(spans, longer)
-  prove is_linked(longer, row)
-  prove every earlier in rows { is_linked(longer, earlier) }
 }
 
 // ## What one customer does
@@ -171,7 +168,6 @@ proof fn payment_is_near(bakery: Bakery, outcomes: [Outcome]) {
     of_bill = Target { cents: bill, slips: 1, weight: 1 }
     payment_is_near(bakery, others)
     grains.whole_is_near(bill, scale)
-    prove bill * scale <= (bakery.largest_crowd() + 1) * bakery.highest_bill_cents() * scale
     grains.adds_share(
       pays_for(bakery, others),
       payment_target(bakery, others),
@@ -181,8 +177,6 @@ proof fn payment_is_near(bakery: Bakery, outcomes: [Outcome]) {
       of_bill,
       scale,
     )
-    prove payment_target(bakery, others).plus(last.odds, of_bill)
-      == payment_target(bakery, outcomes)
   } else {
     grains.zero_is_near(scale, payment_target(bakery, outcomes))
   }
@@ -371,7 +365,6 @@ proof fn target_is_takings(bakery: Bakery, customers: Count, shelf: Shelf, outco
   worth.takings_by_outcome(bakery, shelf, outcomes, customers)
   weight = all_sequences(bakery, customers + 1)
   prove weight == all_odds(bakery.preferences) * all_sequences(bakery, customers)
-  prove (4 * outcomes.size + 1) * weight <= slips_per_customer(bakery) * weight
 }
 
 proof fn finds_sources(
@@ -388,7 +381,6 @@ proof fn finds_sources(
   require all_estimated(bakery, before, shelves, 0, row.start + row.size, customers)
   claim reads_estimates(bakery, customers, before, row, visit, stock)
 
-  prove every outcome in visit.outcomes { outcome.basket[0] <= stock }
   prove every at, step in visit.steps {
     shelves[row.after_sale[step.sale] + stock - step.first_items]
       == without(stocked(row.first, stock), visit.outcomes[at].basket)

@@ -113,9 +113,6 @@ proof fn leaders_are_limited(leaders: [Preference], bakery: Bakery, shelf: Shelf
     highest = bakery.highest_bill_cents()
     whole = all_sequences(bakery, behind)
     prove 0 <= leader.odds * paid(bakery, basket) * whole <= leader.odds * highest * whole
-    prove 0
-      <= leader.odds * takings(bakery, without(shelf, basket), behind)
-      <= leader.odds * behind * highest * whole
   }
 }
 
@@ -184,9 +181,9 @@ proof fn leaders_pay_the_rest(leaders: [Preference], bakery: Bakery, shelf: Shel
     rest = without(shelf, basket)
     leaders_pay_the_rest(others, bakery, shelf, behind)
     takings_are_the_rest(bakery, rest, behind)
+
+    // The leader pays for just what leaves the shelf.
     prove full_price(bakery, rest) == full_price(bakery, shelf) - paid(bakery, basket)
-    prove unsold_led_by(leaders, bakery, shelf, behind)
-      == unsold_led_by(others, bakery, shelf, behind) + leader.odds * unsold(bakery, rest, behind)
   }
 }
 
