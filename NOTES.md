@@ -1,16 +1,17 @@
 # Notes
 
 ## Open questions about the spec
-None. The owner has settled them, and the answers are among the rules below.
+- What if a standing order needs more trays than its product's `max_trays`? No mix can then keep both rule 1 and rule 8. For now the program recommends nothing, says which product is short and exits with 1, as it does when the orders don't fit the oven. Would you rather have a mix that fills only part of the order?
 
 ## Rules that must always hold
 1. My standing orders are always baked, and never sold to someone at the counter.
 2. For every product, expected sales and leftovers add up exactly to what I baked.
 3. The mix is whole trays, and fits my oven.
-4. No other mix that fits would earn me more, on average.
+4. No other mix that fits my oven and keeps within each `max_trays` would earn me more, on average.
 5. The figures are exact: they count every sequence of customers, by its odds.
 6. A customer takes all they can of their favorite, up to their quantity, and turns to their second choice only for what's missing.
 7. Everyone is counted once: before rounding, Served, Switched, Short and Nothing add up exactly to Came, and Everyone's Came is the average crowd.
+8. I'm never told to bake more trays of a product than its `max_trays`.
 
 ## Other rules
 - Preferences don't change with the crowd, or with who came before.
@@ -19,6 +20,9 @@ None. The owner has settled them, and the answers are among the rules below.
 - A tray may cost 0, and the tiniest gain counts.
 - `quantity` and `second_quantity` are whole numbers from 1 to 50. Any other value is a mistake in the file, and so is a `second_quantity` with no second choice.
 - A customer who misses some of their favorite wants missing × `second_quantity` ÷ `quantity` of their second choice, to the nearest item, with a half going up. They take that many, or all that's left. There's no third choice.
+- `max_trays` counts all of a product's trays, including those for its standing order. It's a limit and not a target. Any value but a whole number from 0 to 1,000,000,000 is a mistake in the file, even `null`.
+- A product whose `max_trays` is 0 keeps its row in both tables, and its customers still come and find none.
+- If the standing orders are too much for both the oven and a `max_trays`, the message is about the oven. Of several products that are short, it names the first.
 - `--customers` never changes the mix. Each of its figures, totals included, is rounded from its own exact value, so they needn't add up as printed.
 - Product names match whatever their case, and whatever spaces are around them.
 - A crowd or a preference with odds of 0 is checked, and then ignored. One that's listed twice has both its odds.
