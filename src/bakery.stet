@@ -22,8 +22,9 @@ pub data Product {
   tray_size: PositiveCount,       // items on a tray
   tray_space: PositiveCount = 1,  // oven space that a tray takes
   tray_cost: Money,
-  price: Money,               // of one item
-  standing_order: Count = 0,  // items that are already spoken for
+  price: Money,                   // of one item
+  standing_order: Count = 0,      // items that are already spoken for
+  max_trays: Count = max_number,  // No oven holds more than the default, so that's no limit.
 }
 
 // Odds are relative to the others in the same list, so 1 and 3 mean the same as 25 and 75.

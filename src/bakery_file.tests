@@ -101,6 +101,26 @@ test "a second quantity needs a second choice, even where the odds are 0" {
     == "preferences[1].second_quantity: needs a second_choice"
 }
 
+test "max_trays is a whole number from 0 to a billion" {
+  limit = each(0, 3, 1_000_000_000)
+  file = valid.replace(`"tray_size": 8`, "\"max_trays\": {limit}, \"tray_size\": 8")
+  expect parse(file).products[1].max_trays == limit
+}
+
+test "any other max_trays is a mistake" {
+  (value, reason) = each(
+    ("-1", "must be 0 to 1000000000"),
+    ("1000000001", "must be 0 to 1000000000"),
+    ("99999999999999999999", "is out of range"),
+    ("1.5", "must be a whole number"),
+    (`"2"`, "must be a whole number"),
+    ("true", "must be a whole number"),
+    ("null", "is null"),
+  )
+  expect complaint(`"tray_size": 8`, "\"max_trays\": {value}, \"tray_size\": 8")
+    == "products[1].max_trays: {reason}"
+}
+
 test "a damaged file is read or refused, and never panics" (position: u16, new_byte: u8?) {
   var source = copy valid.bytes
   at = Int(position) % source.size

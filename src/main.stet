@@ -35,6 +35,11 @@ fn main() -> u8 {
         1,
         "the standing orders need an oven_space of {oven.needed}, but it's {oven.available}",
       )
+      mixes.TooFewTrays(trays) => stop(
+        1,
+        "the standing order for \"{trays.name}\" needs {trays.needed.with_noun("tray", "trays")}, "
+          + "but products[{trays.id}].max_trays is {trays.available}",
+      )
       bakery_file.Mistake(mistake) => stop(2, "{mistake.place}: {mistake.reason}")
       io.Error(reason) => stop(2, "{reason}")
     }

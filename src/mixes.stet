@@ -10,6 +10,9 @@ pub type Mix = [Count; max_products]
 // The standing orders alone need more space than the oven has.
 pub data OvenTooSmall { needed: Int, available: Int }
 
+// One product's standing order needs more trays than its `max_trays`.
+pub data TooFewTrays { id: ProductId, name: Text, needed: Int, available: Int }
+
 pub spec fn space_needed(bakery: Bakery, mix: Mix) -> Int {
   range_list(0, bakery.products.size).sum(id => mix[id] * bakery.products[id].tray_space)
 }
@@ -19,6 +22,7 @@ pub spec fn is_allowed(bakery: Bakery, mix: Mix) -> Bool {
   space_needed(bakery, mix) <= bakery.oven_space and every id in 0..max_products {
     if id < bakery.products.size {
       mix[id] * bakery.products[id].tray_size >= bakery.products[id].standing_order
+        and mix[id] <= bakery.products[id].max_trays
     } else {
       mix[id] == 0
     }
@@ -74,9 +78,11 @@ pub fn trays_for(product: Product, stock: Count) -> Int {
   (product.standing_order + stock).ceil_div(product.tray_size)
 }
 
-// Returns how many more trays of one product would fit beside a mix.
+// Returns how many more trays of one product could be made, and would fit beside a mix.
 pub fn room_for(bakery: Bakery, mix: Mix, id: ProductId) -> Int {
-  (bakery.oven_space - space_used(bakery, mix)) / bakery.products[id].tray_space
+  product = bakery.products[id]
+  in_oven = (bakery.oven_space - space_used(bakery, mix)) / product.tray_space
+  min(in_oven, product.max_trays - mix[id])
 }
 
 // Returns the mix that just covers the standing orders.
@@ -105,8 +111,8 @@ pub spec fn is_within(bakery: Bakery, limits: Mix, mix: Mix) -> Bool {
   }
 }
 
-// Lists every mix that covers the standing orders and fits the oven, with no more trays of a
-// product than its limit, unless its standing order needs them.
+// Lists every allowed mix with no more trays of a product than `limits` has, unless its standing
+// order needs them.
 pub fn candidates(bakery: Bakery, limits: Mix) -> List<Mix> {
   claim if succeeds {
     result.size > 0 and every mix in result { is_allowed(bakery, mix) }
@@ -125,6 +131,11 @@ pub fn candidates(bakery: Bakery, limits: Mix) -> List<Mix> {
   base = smallest(bakery)
   needed = space_used(bakery, base)
   if needed > bakery.oven_space { fail OvenTooSmall { needed, available: bakery.oven_space } }
+  for id, product in bakery.products {
+    if base[id] > product.max_trays {
+      fail TooFewTrays { id, name: product.name, needed: base[id], available: product.max_trays }
+    }
+  }
 
   var mixes: List<Mix> = [base]
   for id in 0..bakery.products.size {

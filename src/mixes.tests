@@ -22,6 +22,25 @@ test "a huge oven adds no trays past the limits" {
   expect mixes.last() == [2, 2, 0, 0]
 }
 
+test "no mix has more trays of a product than its max_trays" {
+  var shop = corner_bakery()
+  (shop.products[0].max_trays, shop.products[1].max_trays, shop.products[2].max_trays) = (0, 2, 1)
+  expect candidates(shop, no_limits) == [[0, 1, 0, 0], [0, 1, 1, 0], [0, 2, 0, 0], [0, 2, 1, 0]]
+}
+
+test "a standing order may take all of max_trays, but no more" {
+  var shop = corner_bakery()
+  (shop.products[1].standing_order, shop.products[1].max_trays) = (4, 2)
+  expect candidates(shop, no_limits) == [[0, 2, 0, 0], [0, 2, 1, 0]]
+  shop.products[1].standing_order = 5
+  expect candidates(shop, no_limits) fails TooFewTrays {
+    id: 1,
+    name: "roll",
+    needed: 3,
+    available: 2,
+  }
+}
+
 test "standing orders may fill the oven, but not overfill it" {
   expect candidates(Bakery { ..corner_bakery(), oven_space: 1 }, no_limits) == [[0, 1, 0, 0]]
   expect candidates(Bakery { ..corner_bakery(), oven_space: 0 }, no_limits) fails OvenTooSmall {
