@@ -52,6 +52,46 @@ END
 "$PROGRAM" "$(dirname "$0")/../examples/by_the_bag.json" --customers > out
 diff expected out
 
+# The space that cheese bread can't use goes to broa.
+cat > expected <<'END'
+Bake 7 trays, using 8 of 8 oven spaces.
+
+Product        Trays  Baked  Ordered   Sold  Left over  Sells out
+pão de queijo      1     12       10  12.00       0.00     >99.9%
+pão francês        3     48       20  46.07       1.93      69.9%
+sonho              2     12        0  10.32       1.68      52.2%
+broa               1      8        0   6.09       1.91      40.5%
+
+Expected profit: 116.49
+Sold and left over are averages, and sold includes the standing orders.
+END
+sed 's/"name": "pão de queijo"/&, "max_trays": 1/' "$example" | "$PROGRAM" > out
+diff expected out
+
+# There's no filling for sonhos, and some of their customers take cheese bread.
+cat > expected <<'END'
+Bake 7 trays, using 7 of 9 oven spaces.
+
+Product       Trays  Baked  Ordered   Sold  Left over    Sells out
+cheese bread      4     48       10  38.63       9.37        23.5%
+roll              2     40       20  39.88       0.12        97.4%
+sonho             0      0        0   0.00       0.00  not on sale
+broa              1      4        0   3.44       0.56        67.3%
+
+Expected profit: 77.64
+Sold and left over are averages, and sold includes the standing orders.
+
+Favorite       Came  Served  Switched  Short  Nothing
+cheese bread   7.50    7.14      0.02   0.07     0.28
+roll          10.00    4.30      1.41   0.38     3.90
+sonho          5.00    0.00      2.40   0.00     2.60
+broa           2.50    2.03      0.02   0.00     0.45
+Everyone      25.00   13.46      3.86   0.45     7.23
+END
+sed -e 's/"name": "roll"/&, "max_trays": 2/' -e 's/"name": "sonho"/&, "max_trays": 0/' \
+  "$(dirname "$0")/../examples/by_the_bag.json" | "$PROGRAM" --customers > out
+diff expected out
+
 code=0
 sed 's/"oven_space": 8/"oven_space": 2/' "$example" | "$PROGRAM" > out 2> err || code=$?
 test "$code" = 1
