@@ -1,7 +1,7 @@
 // These tests run the real main on a simulated machine.
 import server/scenarios { CommandResult, run_command, start_command }
 import ./model_report
-import ./samples { Sketch }
+import ./samples { Sketch, SpareTrays }
 
 // The morning that forecast.tests works out by hand.
 const corner = """
@@ -91,6 +91,18 @@ test "--customers adds the model's table, and changes nothing else" (sketch: Ske
       == printed_lines("", file) + model_report.customer_lines(shop, is_exact: false)
     expect printed_lines("--customers --exact", file)
       == printed_lines("--exact", file) + model_report.customer_lines(shop, is_exact: true)
+  })
+}
+
+test "with max_trays, the printed report is still the model's" (
+  sketch: Sketch,
+  spare_trays: SpareTrays,
+) with scenarios {
+  shop = sketch.build_with_limits(spare_trays)
+  with_tool(() => {
+    expect printed_lines("--customers --exact", samples.file_of(shop))
+      == model_report.lines(shop, is_exact: true)
+        + model_report.customer_lines(shop, is_exact: true)
   })
 }
 

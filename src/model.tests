@@ -90,14 +90,22 @@ fn Expected.close(edit self, bakery: Bakery, morning: Morning, weight: Int) {
   }
 }
 
-// Tries every mix that fits, however wasteful. Ties go to the least oven space, and then to the
-// fewest trays of the earlier products.
+// Tries every mix that could be baked. Ties go to the least oven space, and then to the fewest
+// trays of the earlier products.
 pub fn best_mix(bakery: Bakery) -> [Int; 4] {
+  allowed_mixes(bakery)
+      .min_by(trays => (-expected(bakery, trays).profit_cents, space(bakery, trays)))
+    else panic("the standing orders can be baked")
+}
+
+// Lists every mix that fits and keeps within the limits, however wasteful.
+pub fn allowed_mixes(bakery: Bakery) -> List<[Int; 4]> {
   var allowed: List<[Int; 4]> = [[0; 4]]
   for id, product in bakery.products {
     var longer = List<[Int; 4]>()
     for trays in allowed {
       for count in 0..=bakery.oven_space {
+        if count > product.max_trays { break }
         var next = trays
         next[id] = count
         is_enough = count * product.tray_size >= product.standing_order
@@ -108,8 +116,7 @@ pub fn best_mix(bakery: Bakery) -> [Int; 4] {
     allowed = longer
   }
 
-  allowed.min_by(trays => (-expected(bakery, trays).profit_cents, space(bakery, trays)))
-    else panic("the standing orders fit")
+  allowed
 }
 
 pub fn space(bakery: Bakery, trays: [Int; 4]) -> Int {

@@ -1,6 +1,6 @@
 import ./bakery { Crowd, Money, PositiveCount, Preference, Product }
 import ./model
-import ./samples { Sketch, corner_bakery }
+import ./samples { Sketch, UpToThree, corner_bakery }
 
 // Products that differ only in name. A tray holds one item, which sells for 3.
 fn plain_products() -> List<Product> {
@@ -77,6 +77,25 @@ test "a difference that's too small for a float still decides" {
 
 test "the recommendation is the best of every mix that the model tries" (sketch: Sketch) {
   shop = sketch.build()
+  mix = recommend(shop).mix
+  expect [Int(mix[0]), mix[1], mix[2], mix[3]] == model.best_mix(shop)
+}
+
+// The oven is roomy, so that it's the limits that bind. They may be too low for a standing order.
+test "under any limits, the recommendation is the model's, or there's no mix to bake" (
+  sketch: Sketch,
+  limits: [UpToThree; 4],
+) {
+  var shop = sketch.build()
+  shop.oven_space += 3
+  for edit crowd in shop.crowds { crowd.customers = min(crowd.customers, 4) }
+  for id, edit product in shop.products { product.max_trays = limits[id] }
+
+  if model.allowed_mixes(shop).is_empty() {
+    expect recommend(shop) fails mixes.TooFewTrays { .. }
+    return
+  }
+
   mix = recommend(shop).mix
   expect [Int(mix[0]), mix[1], mix[2], mix[3]] == model.best_mix(shop)
 }

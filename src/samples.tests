@@ -78,6 +78,20 @@ pub fn Sketch.build(self) -> Bakery {
   }
 }
 
+// By product, how many trays could be made beyond its standing order's, if there's a limit.
+pub type SpareTrays = [UpToThree?; 4]
+
+pub fn Sketch.build_with_limits(self, spare_trays: SpareTrays) -> Bakery {
+  var bakery = @build()
+  for id, edit product in bakery.products {
+    if spare_trays[id] is some(spare) {
+      product.max_trays = product.standing_order.ceil_div(product.tray_size) + spare
+    }
+  }
+
+  bakery
+}
+
 fn ProductSketch.product(self, name: Str) -> Product {
   Product {
     name,
@@ -103,11 +117,20 @@ fn PreferenceSketch.preference(self, product_count: Int, has_quantities: Bool) -
 
 // Writes a bakery out as its baker would.
 pub fn file_of(bakery: Bakery) -> Text {
-  products = bakery.products.map(product => """
-    \{"name": "{product.name}", "tray_size": {product.tray_size}, "price": {product.price},
-     "tray_space": {product.tray_space}, "tray_cost": {product.tray_cost},
-     "standing_order": {product.standing_order}}
-    """)
+  products = bakery.products.map(product => {
+    limit = if product.max_trays < 1_000_000_000 {
+      ", \"max_trays\": {product.max_trays}"
+    } else {
+      ""
+    }
+
+    """
+      \{"name": "{product.name}", "tray_size": {product.tray_size}, "price": {product.price},
+       "tray_space": {product.tray_space}, "tray_cost": {product.tray_cost},
+       "standing_order": {product.standing_order}{limit}}
+      """
+  })
+
   crowds = bakery.crowds.map(crowd => "\{\"customers\": {crowd.customers}, \"odds\": {crowd.odds}}")
   preferences = bakery.preferences.map(preference => {
     favorite = bakery.products[preference.favorite].name
