@@ -14,6 +14,7 @@ const by_the_bag: [u8] = embed "../examples/by_the_bag.json"
 const generated_count = 24
 const sold_out_count = 8
 const in_bags_count = 12
+const short_of_dough_count = 12
 
 // None of these mornings should take more than a few seconds.
 const time_limit = 1m
@@ -57,6 +58,11 @@ fn main() {
   for seed in 0..sold_out_count {
     var rng = random.new(seed)
     check("sold out, seed {seed}", sold_out(edit rng))
+  }
+
+  for seed in 0..short_of_dough_count {
+    var rng = random.new(seed)
+    check("short of dough, seed {seed}", short_of_dough(edit rng))
   }
 }
 
@@ -164,6 +170,23 @@ fn in_bags(edit rng: Rng) -> Bakery {
     preference.quantity = rng.between(1, if rng.chance(0.1) { 50 } else { 6 })
     if preference.second_choice is not none and rng.chance(0.7) {
       preference.second_quantity = rng.between(1, if rng.chance(0.1) { 50 } else { 6 })
+    }
+  }
+
+  bakery
+}
+
+// It's any of the mornings above, but most products have a limit, which covers the standing order.
+fn short_of_dough(edit rng: Rng) -> Bakery {
+  var bakery = match rng.below(3) {
+    0 => generated(edit rng)
+    1 => sold_out(edit rng)
+    else => in_bags(edit rng)
+  }
+
+  for edit product in bakery.products {
+    if rng.chance(0.6) {
+      product.max_trays = product.standing_order.ceil_div(product.tray_size) + rng.between(0, 3)
     }
   }
 

@@ -14,6 +14,7 @@ pub data Product {
   tray_cost: Money,
   price: Money,
   standing_order: Int = 0,
+  max_trays: Int? = none,
 }
 
 pub data Crowd { customers: Int, odds: Int }
@@ -42,6 +43,7 @@ pub fn mixes_that_may_earn(bakery: Bakery, profit: F64) -> List<Trays> {
   for id, product in bakery.products {
     var longer = List<(Trays, Int, F64)>()
     for count in product.standing_order.ceil_div(product.tray_size)..=bakery.oven_space {
+      if product.max_trays is some(limit) and count > limit { break }
       most = profit_alone(bakery, product, count)
       for (trays, room, earned) in mixes {
         var next = trays
