@@ -104,6 +104,23 @@ pub fn smallest(bakery: Bakery) -> Mix {
   mix
 }
 
+// Fails if no mix could fill the standing orders.
+pub fn check_orders(bakery: Bakery) {
+  claim if succeeds { is_allowed(bakery, smallest(bakery)) }
+  claim if fails {
+    every mix: Mix { not is_allowed(bakery, mix) }
+  }
+
+  base = smallest(bakery)
+  needed = space_used(bakery, base)
+  if needed > bakery.oven_space { fail OvenTooSmall { needed, available: bakery.oven_space } }
+  for id, product in bakery.products {
+    if base[id] > product.max_trays {
+      fail TooFewTrays { id, name: product.name, needed: base[id], available: product.max_trays }
+    }
+  }
+}
+
 // No product has more trays than its limit, unless its standing order needs them.
 pub spec fn is_within(bakery: Bakery, limits: Mix, mix: Mix) -> Bool {
   every id, product in bakery.products {
@@ -128,15 +145,8 @@ pub fn candidates(bakery: Bakery, limits: Mix) -> List<Mix> {
     every mix: Mix { not is_allowed(bakery, mix) }
   }
 
+  check_orders(bakery)
   base = smallest(bakery)
-  needed = space_used(bakery, base)
-  if needed > bakery.oven_space { fail OvenTooSmall { needed, available: bakery.oven_space } }
-  for id, product in bakery.products {
-    if base[id] > product.max_trays {
-      fail TooFewTrays { id, name: product.name, needed: base[id], available: product.max_trays }
-    }
-  }
-
   var mixes: List<Mix> = [base]
   for id in 0..bakery.products.size {
     // So far, the list has the mixes that add trays of the earlier products alone.

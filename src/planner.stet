@@ -36,6 +36,7 @@ pub fn recommend(bakery: Bakery, with_turnout: Bool = false) -> Forecast {
     every mix: Mix { not mixes.is_allowed(bakery, mix) }
   }
 
+  mixes.check_orders(bakery)  // The next step can be slow, so refuse before it.
   limits = tray_limits.most_worth_baking(bakery)
   candidates = mixes.candidates(bakery, limits)
   contenders = shortlist.contenders(bakery, candidates)

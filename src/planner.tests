@@ -31,6 +31,13 @@ test "standing orders are baked even at a loss, and nothing else is" {
   expect recommend(shop).profit_cents.sign() == -1
 }
 
+test "an order that needs too many trays is refused at once, however large the morning" {
+  var shop = Bakery { ..corner_bakery(), oven_space: 1_000_000_000 }
+  shop.crowds = [Crowd { customers: 1_000_000_000, odds: 1 }]
+  shop.products[1].max_trays = 0
+  expect recommend(shop) fails mixes.TooFewTrays { id: 1, .. }
+}
+
 test "a tie goes to less oven space, and then to fewer trays of the earlier products" {
   var shop = Bakery {
     oven_space: 2,
