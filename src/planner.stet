@@ -14,13 +14,22 @@ part proofs/planner
 const first_round = 4
 
 pub fn recommend(bakery: Bakery, with_turnout: Bool = false) -> Forecast {
-  // The mix fits the oven and covers the standing orders, and there's one whenever that's possible.
+  // The mix fits the oven, keeps within the baker's limits and covers the standing orders, and
+  // there's one whenever that's possible.
   claim if succeeds { mixes.is_allowed(bakery, result.mix) }
   claim if succeeds {
     forecast.is_exact(bakery, result) and forecast.adds_up(bakery, result)
   }
 
   claim if succeeds { (result.turnout is not none) == with_turnout }
+
+  // Whatever `is_allowed` says, the baker is never short of dough, or of items for an order.
+  claim if succeeds {
+    every id, product in bakery.products {
+      result.mix[id] <= product.max_trays
+        and result.mix[id] * product.tray_size >= product.standing_order
+    }
+  }
 
   // No other mix that the baker could bake earns more, or wins a tie with it.
   claim if succeeds {

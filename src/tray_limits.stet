@@ -39,7 +39,7 @@ fn most_trays(bakery: Bakery, id: ProductId) -> Count {
   alone = with_one_order(bakery, id)
   var mix = mixes.smallest(alone)
   room = mixes.room_for(bakery, mixes.smallest(bakery), id)
-  proof oven_limits(bakery, mixes.smallest(bakery), id, room)
+  proof room_limits(bakery, mixes.smallest(bakery), id, room)
   spec first = mix[id]
   prove first == mixes.smallest(bakery)[id]
   if room <= 0 { return mix[id] }

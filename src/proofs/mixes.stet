@@ -1,11 +1,11 @@
 part of mixes
 
-// The list has this mix, and each that adds trays of one product to it, up to the limit and the
-// oven.
+// The list has this mix, and each that adds trays of one product to it, up to the limit, its
+// `max_trays` and the oven.
 spec fn lists_more(bakery: Bakery, mix: Mix, id: ProductId, limit: Count, list: [Mix]) -> Bool {
   product = bakery.products.get(id) else return true
   list.has(mix) and every count: Count {
-    if mix[id] < count <= limit
+    if mix[id] < count <= min(limit, product.max_trays)
         and space_needed(bakery, mix) + (count - mix[id]) * product.tray_space
           <= bakery.oven_space {
       list.has(with_count(mix, id, count))

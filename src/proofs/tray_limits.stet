@@ -214,11 +214,14 @@ proof fn only_one_earns(bakery: Bakery, id: ProductId, lone: Mix) {
   }
 }
 
-// No allowed mix has more trays of a product than fit beside the standing orders.
-proof fn oven_limits(bakery: Bakery, base: Mix, id: ProductId, room: Int) {
+// No allowed mix has more trays of a product than could be made, and fit beside the standing
+// orders.
+proof fn room_limits(bakery: Bakery, base: Mix, id: ProductId, room: Int) {
   require id < bakery.products.size
-  require room
-    == (bakery.oven_space - mixes.space_needed(bakery, base)) / bakery.products[id].tray_space
+  require room == min(
+    (bakery.oven_space - mixes.space_needed(bakery, base)) / bakery.products[id].tray_space,
+    bakery.products[id].max_trays - base[id],
+  )
   require every mix: Mix {
     if is_allowed(bakery, mix) {
       every other in 0..max_products { base[other] <= mix[other] }
