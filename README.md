@@ -32,8 +32,9 @@ Of those who came for a product, Served got their whole quantity of it, Switched
 their second choice, Short got part of their quantity and nothing else, and Nothing bought nothing.
 
 With `--exact`, the figures are fractions, which can be very long. With no file, or `-`, it reads
-standard input. It exits with 1 if the standing orders don't fit the oven, with 2 for a mistake in
-the file or the command line, and with 3 if its output was lost.
+standard input. It exits with 1 if the standing orders don't fit the oven or need more than a
+product's `max_trays`, with 2 for a mistake in the file or the command line, and with 3 if its
+output was lost.
 
 ## Describing your bakery
 Copy [examples/padaria.json](examples/padaria.json), and change the numbers. In
@@ -42,7 +43,7 @@ Copy [examples/padaria.json](examples/padaria.json), and change the numbers. In
 | Field | Meaning |
 |-|-|
 | `oven_space` | The room for all of the morning's trays, in any unit. |
-| `products` | Three or four. Each has a `name`, a `tray_size` in items, a `tray_cost`, and the `price` of one item. It may have a `tray_space` (1 if left out) and a `standing_order` in items (0). |
+| `products` | Three or four. Each has a `name`, a `tray_size` in items, a `tray_cost`, and the `price` of one item. It may have a `tray_space` (1 if left out), a `standing_order` in items (0), and `max_trays`, the most trays of it that you can make, from 0 to 1,000,000,000 (no limit). |
 | `crowds` | How many `customers` may come to the counter, with the `odds` of each crowd. |
 | `preferences` | The kinds of customer. Each has a `favorite` and its `odds`, and a `second_choice` unless they'd rather leave. It may have a `quantity` of the favorite (1 if left out), and a `second_quantity` that they'd take in place of all of that (the same as `quantity`). Both are from 1 to 50. |
 
@@ -51,8 +52,13 @@ in their list, so 1 and 3 mean the same as 25 and 75. Crowds count people. Someo
 rolls or else 1 broa takes 3 rolls and a broa if 3 rolls are left, and just the rolls if 4 are left.
 Leftovers are worth nothing. [NOTES.md](NOTES.md) has the smaller rules.
 
+If you only have cheese for one tray, give the cheese bread `"max_trays": 1`. You get the best mix
+within your limits, which may use the freed space for something else, or bake fewer trays than you
+could. The limit includes the trays for the standing order. With 0, the product keeps its rows, and
+those who come for it find none, so some take their second choice.
+
 ## How it works
-1. It lists the mixes that fit, without trays that could never pay (src/tray_limits.stet, src/mixes.stet).
+1. It lists the mixes that fit and keep within each `max_trays`, without trays that could never pay (src/tray_limits.stet, src/mixes.stet).
 2. It estimates their profits in floats, and drops those that lose by more than rounding could explain (src/shortlist.stet). It skips this if so few customers come that it would be slower than step 4.
 3. If more than four are left, it forecasts the four most promising, and drops those that couldn't match the best of these even if each product had the counter to itself (src/ceilings.stet, src/planner.stet).
 4. For each that's left, it follows the shelf through every sequence of customers, merging equal shelves, in integers of any size (src/shelves.stet, src/forecast.stet). The same walk counts the customers (src/customers.stet). The best of these is printed.
@@ -72,7 +78,7 @@ morning hadn't finished after four minutes. With costs of 0.01, it took 3 s.
 
 ## What's proved and what's tested
 Proved of the recommendation, for any bakery:
-- The mix is whole trays, fits the oven and covers the standing orders. It's refused only if no mix could.
+- The mix is whole trays, fits the oven, covers the standing orders, and has no more trays of any product than its `max_trays`. It's refused only if no mix could.
 - No other such mix earns more on average. Of those that earn the same, it takes the least oven space, and then has the fewest trays of the products listed first. The proof covers steps 1 to 3, and the rounding of every float.
 - Standing orders are set aside before the counter opens.
 - A customer takes all they can of their favorite, up to their quantity. For what's missing, they take its share of their second quantity, to the nearest item with a half going up, or all that's left of their second choice. They take nothing else.
@@ -95,6 +101,7 @@ index or overflow that the compiler couldn't rule out. If a check failed, the pr
 proofs don't say that it never stops that way, or how long it takes.
 
 Only tested:
-- Reading the file.
+- Reading the file, including each `max_trays`.
+- Which reason is given when the standing orders can't be baked, and its figures.
 - The rest of the report: its layout and headings, the first line, the profit line, the "Sells out" column, which figures go in which row of `--customers`, and the fractions of `--exact`. On small generated bakeries, the whole report is compared with that of a model that plays every sequence for every mix.
-- That a run finishes. test/best_mix.stet gives the built program a minute for each of 26 mornings with up to 120 customers, 8 where up to 320 customers buy all that a small oven bakes, and 13 where up to 70 take several items each. It checks the mix and its profit against a separate calculation, in floats. slow/busy_is_best.sh, which the gate skips, does the same for a roomy oven. The gate also skips slow/even_bags.sh, which gives a minute to the 43 s morning above.
+- That a run finishes. test/best_mix.stet gives the built program a minute for each of 26 mornings with up to 120 customers, 8 where up to 320 customers buy all that a small oven bakes, 13 where up to 70 take several items each, and 12 of those kinds with `max_trays`. It checks the mix and its profit against a separate calculation, in floats. slow/busy_is_best.sh, which the gate skips, does the same for a roomy oven. The gate also skips slow/even_bags.sh, which gives a minute to the 43 s morning above.
