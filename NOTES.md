@@ -20,8 +20,7 @@
 - A tray may cost 0, and the tiniest gain counts.
 - `quantity` and `second_quantity` are whole numbers from 1 to 50. Any other value is a mistake in the file, and so is a `second_quantity` with no second choice.
 - A customer who misses some of their favorite wants missing × `second_quantity` ÷ `quantity` of their second choice, to the nearest item, with a half going up. They take that many, or all that's left. There's no third choice.
-- `max_trays` counts all of a product's trays, including those for its standing order. It's a limit and not a target. Any value but a whole number from 0 to 1,000,000,000 is a mistake in the file, even `null`.
-- A product whose `max_trays` is 0 keeps its row in both tables, and its customers still come and find none.
+- Any `max_trays` but a whole number from 0 to 1,000,000,000 is a mistake in the file, even `null`.
 - If the standing orders are too much for both the oven and a `max_trays`, the message is about the oven. Of several products that are short, it names the first.
 - `--customers` never changes the mix. Each of its figures, totals included, is rounded from its own exact value, so they needn't add up as printed.
 - Product names match whatever their case, and whatever spaces are around them.
