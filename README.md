@@ -77,31 +77,32 @@ profit by almost nothing, and very many mixes nearly tie. With all four costs at
 morning hadn't finished after four minutes. With costs of 0.01, it took 3 s.
 
 ## What's proved and what's tested
-Proved of the recommendation, for any bakery:
-- The mix is whole trays, fits the oven, covers the standing orders, and has no more trays of any product than its `max_trays`. It's refused only if no mix could.
-- No other such mix earns more on average. Of those that earn the same, it takes the least oven space, and then has the fewest trays of the products listed first. The proof covers steps 1 to 3, and the rounding of every float.
+The proofs are about the answer, if there is one. They don't say that a run finishes, how long it
+takes, or that it fits in memory. A dozen customers who each buy 25 or 50 items can run it out of
+memory, as [REVIEWS.md](REVIEWS.md) shows.
+
+Proved of the recommendation, for any bakery once its file has been read:
+- The mix is whole trays, fits the oven, covers the standing orders, and keeps within each `max_trays`. The bakery is refused only if no mix could do all that.
+- No other such mix earns more on average. Of those that earn the same, it takes the least oven space, and then has the fewest trays of the products listed first. The shortcuts in steps 1 to 3 never drop the best mix, however the floats round.
 - Standing orders are set aside before the counter opens.
-- A customer takes all they can of their favorite, up to their quantity. For what's missing, they take its share of their second quantity, to the nearest item with a half going up, or all that's left of their second choice. They take nothing else.
-- Expected sales, leftovers and profit, and each chance of selling out, are exactly what following every sequence of customers on its own would give.
+- A customer takes all they can of their favorite, up to their quantity. If some is missing, they want that same share of their `second_quantity`, to the nearest item with a half going up. They take that many of their second choice, or all that's left, and nothing else.
+- Expected sales, leftovers and profit, and each chance of selling out, are exactly what following every sequence of customers would give.
 - For every product, expected sales and leftovers add up exactly to the amount baked.
-- With `--customers`, the average numbers who are served, switch, go short and get nothing are exactly what following every sequence would give, and Everyone has their totals. The four add up exactly to Came. Everyone's Came is the average crowd, and a product's is its share of that by the odds.
+- With `--customers`, Served, Switched, Short and Nothing are exact in the same way, and add up to Came before rounding. Everyone has their totals. Everyone's Came is the average crowd, and a product's is its share of that by the odds.
 
-Proved of a product's row, before it's laid out in the table:
-- Its name, trays, items baked and standing order are that product's.
-- Without `--exact`, its sales and leftovers are the exact figures to the nearest hundredth, and as written they add up to what's baked.
-
-Proved of a row of `--customers`: without `--exact`, each figure that it's given is in its own
-column, to the nearest hundredth, with halves to even.
+Proved of the printed figures:
+- A product's row has its own name, trays, items baked and standing order.
+- Without `--exact`, Sold and Left over are the exact figures to the nearest hundredth, and as printed they add up to Baked.
+- Without `--exact`, a row of `--customers` has its five figures in the right order, each to the nearest hundredth, with halves to even.
 
 src/sequences.stet and src/ranking.stet define what these claims mean by "every sequence" and "best".
 
-Checked on every run: that each shelf looked up in step 2's table is there, that no customer there
-has more outcomes than its rounding allows for, that each large sum fits the room made for it, and any
-index or overflow that the compiler couldn't rule out. If a check failed, the program would stop with no report. The
-proofs don't say that it never stops that way, or how long it takes.
+Checked on every run, and not proved: that each lookup finds what it's after, that each number fits
+the room made for it, and that no customer has more outcomes than step 2's rounding allows for. If a
+check failed, the program would stop with no report.
 
 Only tested:
-- Reading the file, including each `max_trays`.
+- Reading the file, including each `max_trays`, the values of fields that are left out, and matching names to products.
 - Which reason is given when the standing orders can't be baked, and its figures.
-- The rest of the report: its layout and headings, the first line, the profit line, the "Sells out" column, which figures go in which row of `--customers`, and the fractions of `--exact`. On small generated bakeries, the whole report is compared with that of a model that plays every sequence for every mix.
+- The rest of the report: its layout and headings, the first line, the profit line, the "Sells out" column, which row of `--customers` gets whose figures, and the fractions of `--exact`. On small generated bakeries, the whole report is compared with that of a model that plays every sequence for every mix.
 - That a run finishes. test/best_mix.stet gives the built program a minute for each of 26 mornings with up to 120 customers, 8 where up to 320 customers buy all that a small oven bakes, 13 where up to 70 take several items each, and 12 of those kinds with `max_trays`. It checks the mix and its profit against a separate calculation, in floats. slow/busy_is_best.sh, which the gate skips, does the same for a roomy oven. The gate also skips slow/even_bags.sh, which gives a minute to the 43 s morning above.
