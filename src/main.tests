@@ -462,6 +462,43 @@ test "a standing order that needs more than its max_trays exits with 1" with sce
   })
 }
 
+const large_order = """
+  \{
+    "oven_space": 2000,
+    "products": [
+      \{"name": "roll", "tray_size": 2, "tray_cost": 1, "price": 1, "standing_order": 2400},
+      \{"name": "broa", "tray_size": 2, "tray_cost": 2, "price": 3, "max_trays": 3},
+      \{"name": "sonho", "tray_size": 2, "tray_cost": 3, "price": 4, "max_trays": 3}
+    ],
+    "crowds": [\{"customers": 3, "odds": 1}],
+    "preferences": [
+      \{"favorite": "broa", "second_choice": "roll", "odds": 1},
+      \{"favorite": "sonho", "odds": 1}
+    ]
+  }
+  """
+
+test "over a thousand trays are counted without a comma" with scenarios {
+  expected = """
+    Bake 1202 trays, using 1202 of 2000 oven spaces.
+
+    Product  Trays  Baked  Ordered     Sold  Left over    Sells out
+    roll      1200   2400     2400  2400.00       0.00  not on sale
+    broa         1      2        0     1.38       0.62        50.0%
+    sonho        1      2        0     1.38       0.62        50.0%
+
+    Expected profit: 1204.62
+    Sold and left over are averages, and sold includes the standing orders.
+
+    """
+  reason = `the standing order for "roll" needs 1200 trays, but products[0].max_trays is 1000`
+  with_tool(() => {
+    expect run_command("", input: large_order) == CommandResult { stdout: expected }
+    expect run_command("", input: with_max_trays(large_order, [("roll", "1000")]))
+      == CommandResult { exit_code: 1, stderr: "trays: {reason}\n" }
+  })
+}
+
 test "a missing or mistaken file exits with 2" with scenarios {
   with_tool(() => {
     expect run_command("x")
