@@ -1,5 +1,6 @@
 // These tests run the real main on a simulated machine.
 import server/scenarios { CommandResult, run_command, start_command }
+import ./bakery { Bakery, Count }
 import ./model_report
 import ./samples { Sketch, SpareTrays }
 
@@ -497,6 +498,33 @@ test "over a thousand trays are counted without a comma" with scenarios {
     expect run_command("", input: with_max_trays(large_order, [("roll", "1000")]))
       == CommandResult { exit_code: 1, stderr: "trays: {reason}\n" }
   })
+}
+
+// The order may be baked, or be too much for the oven or for its limit.
+test "no number is printed with a separator, however large" (
+  sketch: Sketch,
+  order: Count,
+  oven_space: Count,
+  max_trays: Count,
+) with scenarios {
+  var shop = Bakery { ..sketch.build(), oven_space }
+  (shop.products[0].standing_order, shop.products[0].max_trays) = (order, max_trays)
+  for edit product in shop.products[1..] { product.max_trays = 3 }
+  with_tool(
+    () => for arguments in ["--customers", "--customers --exact"] {
+      run = run_command(arguments, input: samples.file_of(shop))
+      expect run.exit_code <= 1
+      for word in (run.stdout + run.stderr).words() {
+        expect not word[0].is_digit() or is_plain_number(word.trim_chars(ascii_set(`,%"`)))
+      }
+    }
+  )
+}
+
+// It's digits alone, or has one slash, or a point with one or two places.
+fn is_plain_number(word: Str) -> Bool {
+  marks = word.bytes.filter(byte => not byte.is_digit())
+  marks.is_empty() or marks == ['/'] or (marks == ['.'] and word.last_bytes(3).has('.'))
 }
 
 test "a missing or mistaken file exits with 2" with scenarios {
