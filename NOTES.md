@@ -31,4 +31,5 @@ None.
 - If mixes tie exactly, the one that takes less oven space wins, and then the one with fewer trays of the products listed first, even if that drops a flavor.
 - Standing orders are baked even at a loss. The oven needn't be full, and may be empty.
 - A product sells out if none is left at closing time, even if nobody was turned away. One with nothing for the counter shows "not on sale".
+- No number is printed with a thousands separator.
 - Printed figures round halves to even, so printed sales and leftovers add up too. A chance prints as 0% or 100% only if it's exactly that.

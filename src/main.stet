@@ -37,7 +37,7 @@ fn main() -> u8 {
       )
       mixes.TooFewTrays(trays) => stop(
         1,
-        "the standing order for \"{trays.name}\" needs {trays.needed.with_noun("tray", "trays")}, "
+        "the standing order for \"{trays.name}\" needs {report.tray_count(trays.needed)}, "
           + "but products[{trays.id}].max_trays is {trays.available}",
       )
       bakery_file.Mistake(mistake) => stop(2, "{mistake.place}: {mistake.reason}")

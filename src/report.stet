@@ -19,7 +19,7 @@ pub fn text(bakery: Bakery, plan: Forecast, precision: Precision) -> Text {
 
   for id in 0..bakery.products.size { rows.push(row(bakery, plan, id, precision)) }
 
-  trays = plan.mix.sum(count => Int(count)).with_noun("tray", "trays")
+  trays = tray_count(plan.mix.sum(count => Int(count)))
   space = mixes.space_used(bakery, plan.mix)
   table = unicode.format_table(rows, [:left, :right, :right, :right, :right, :right, :right])
   profit = amount(plan.profit_cents, plan.denominator.mul_int(100), precision)
@@ -33,6 +33,11 @@ pub fn text(bakery: Bakery, plan: Forecast, precision: Precision) -> Text {
     """
   turnout = plan.turnout else return summary
   "{summary}\n{customers_table(bakery, turnout, plan.denominator, precision)}"
+}
+
+// `with_noun` would write 1,202, which many bakers read as a little over one.
+pub fn tray_count(trays: Int) -> Text {
+  if trays == 1 { "1 tray" } else { "{trays} trays" }
 }
 
 fn customers_table(
