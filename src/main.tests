@@ -1,4 +1,5 @@
 // These tests run the real main on a simulated machine.
+import unicode
 import server/scenarios { CommandResult, run_command, start_command }
 import ./bakery { Bakery, Count }
 import ./model_report
@@ -517,6 +518,35 @@ test "pasted names are printed without their line breaks and tabs" with scenario
     expect run_command("", input: one_tray)
       == CommandResult { exit_code: 1, stderr: "trays: {reason}\n" }
   })
+}
+
+// Every character that matching ignores at the ends of a name, as JSON writes it.
+fn ignored_characters() -> List<Text> {
+  var found = List<Text>()
+  for code in 0..0x10000 {
+    if Char.of(u32(code)) is some(char) and unicode.name_key("{char}a{char}") == "a" {
+      found.push(`\u` + code.hex(4))
+    }
+  }
+
+  found
+}
+
+test "whatever matching ignores around a name is never printed, and the rest is as typed"
+    with scenarios {
+  name = "Pão\u{a0}DE  mel"
+  file = corner.replace("roll", name)
+  too_few_trays = with_max_trays(file, [(name, "0")])
+  with_tool(
+    () => for plain in [file, too_few_trays] {
+      expected = run_command("--customers", input: plain)
+      expect (expected.stdout + expected.stderr).contains(name)
+      for space in ignored_characters() {
+        pasted = plain.replace("\"name\": \"{name}", "\"name\": \"{space} {name}{space}{space}")
+        expect run_command("--customers", input: pasted) == expected
+      }
+    }
+  )
 }
 
 const large_order = """
