@@ -24,7 +24,7 @@ None.
 - A standing order is never partly filled. If it can't be baked in full, there's no mix at all.
 - If the standing orders are too much for both the oven and a `max_trays`, the message is about the oven. Of several products that are short, it names the first.
 - `--customers` never changes the mix. Each of its figures, totals included, is rounded from its own exact value, so they needn't add up as printed.
-- Product names match whatever their case, and whatever spaces are around them.
+- Product names match whatever their case, and whatever white space is around them. They're printed as typed, without that white space.
 - A crowd or a preference with odds of 0 is checked, and then ignored. One that's listed twice has both its odds.
 - A second choice can't be the favorite itself.
 - No number in the file may be above 1,000,000,000, which keeps the arithmetic in range.

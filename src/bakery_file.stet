@@ -39,7 +39,8 @@ pub fn parse(source: [u8]) -> Bakery {
   check_products(file.products)
   crowds = possible_crowds(file.crowds)
   preferences = possible_preferences(file.preferences, file.products)
-  Bakery { oven_space: file.oven_space, products: file.products, crowds, preferences }
+  products = file.products.map(product => Product { ..product, name: unicode.trim(product.name) })
+  Bakery { oven_space: file.oven_space, products, crowds, preferences }
 }
 
 fn check_products(products: [Product]) {
