@@ -1,3 +1,5 @@
+import ./samples { OneToFour, Sketch }
+
 const valid = """
   \{
     "oven_space": 4,
@@ -119,6 +121,23 @@ test "any other max_trays is a mistake" {
   )
   expect complaint(`"tray_size": 8`, "\"max_trays\": {value}, \"tray_size\": 8")
     == "products[1].max_trays: {reason}"
+}
+
+// Nothing that comes after the reading can then tell them apart, in its answer, time or memory.
+test "the long form of a file is read as the same bakery as the short one" (
+  sketch: Sketch,
+  factor: OneToFour,
+  cuts: List<(u8, u8)>,
+) {
+  short = sketch.build()
+  long = samples.with_split_odds(short, factor, cuts)
+  expect parse(samples.file_of(long)) == parse(samples.file_of(short))
+}
+
+test "a mistake names its entry's place in the file, whatever is repeated before it" {
+  entry = `{"favorite": "sonho", "odds": 1},`
+  expect complaint(`{"favorite": "sonho"`, entry.repeat(1200) + `{"favorite": "cake"`)
+    == `preferences[1201].favorite: no product is named "cake"`
 }
 
 test "a damaged file is read or refused, and never panics" (position: u16, new_byte: u8?) {

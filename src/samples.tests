@@ -115,6 +115,21 @@ fn PreferenceSketch.preference(self, product_count: Int, has_quantities: Bool) -
   }
 }
 
+// Multiplies all the preferences' odds by `factor`, and then splits each over several entries. Each
+// cut takes some of one entry's odds for a new entry at the end.
+pub fn with_split_odds(bakery: Bakery, factor: OneToFour, cuts: [(u8, u8)]) -> Bakery {
+  var preferences = bakery.preferences.map(each => Preference { ..each, odds: each.odds * factor })
+  for (position, size) in cuts {
+    at = Int(position) % preferences.size
+    odds = Int(size) % preferences[at].odds
+    if odds == 0 { continue }
+    preferences[at].odds -= odds
+    preferences.push(Preference { ..preferences[at], odds })
+  }
+
+  Bakery { ..bakery, preferences }
+}
+
 // Writes a bakery out as its baker would.
 pub fn file_of(bakery: Bakery) -> Text {
   products = bakery.products.map(product => {
