@@ -12,6 +12,7 @@ None.
 6. A customer takes all they can of their favorite, up to their quantity, and turns to their second choice only for what's missing.
 7. Everyone is counted once: before rounding, Served, Switched, Short and Nothing add up exactly to Came, and Everyone's Came is the average crowd.
 8. I'm never told to bake more trays of a product than its `max_trays`.
+9. Splitting a preference's odds over several entries never changes the report.
 
 ## Other rules
 - Preferences don't change with the crowd, or with who came before.
@@ -27,7 +28,7 @@ None.
 - Product names match whatever their case, and whatever white space is around them. They're printed as typed, without that white space.
 - A crowd or a preference with odds of 0 is checked, and then ignored. One that's listed twice has both its odds.
 - A second choice can't be the favorite itself.
-- No number in the file may be above 1,000,000,000, which keeps the arithmetic in range.
+- No number in the file may be above 1,000,000,000, which keeps the arithmetic in range. Repeated odds may add up to more.
 - If mixes tie exactly, the one that takes less oven space wins, and then the one with fewer trays of the products listed first, even if that drops a flavor.
 - Standing orders are baked even at a loss. The oven needn't be full, and may be empty.
 - A product sells out if none is left at closing time, even if nobody was turned away. One with nothing for the counter shows "not on sale".

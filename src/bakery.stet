@@ -30,12 +30,15 @@ pub data Product {
 // Odds are relative to the others in the same list, so 1 and 3 mean the same as 25 and 75.
 pub data Crowd { customers: Count, odds: PositiveCount }
 
+// A preference has the odds of all its entries in the file, so they may be above `max_number`.
+pub type Odds = Int where it >= 1
+
 pub data Preference {
   favorite: ProductId,
   quantity: Quantity = 1,
   second_choice: ProductId? = none,
   second_quantity: Quantity = 1,  // in place of the favorite's whole quantity
-  odds: PositiveCount,
+  odds: Odds,
 } where second_choice != favorite
 
 pub data Bakery {

@@ -4,6 +4,7 @@ import unicode
 import ./bakery {
   Bakery, Count, Crowd, Preference, Product, ProductId, Quantity, max_products, min_products,
 }
+import ./receipts
 
 // `place` is a path into the file, such as products[1].price.
 pub data Mistake { place: Text, reason: Text }
@@ -97,7 +98,7 @@ fn possible_preferences(entries: [PreferenceEntry], products: [Product]) -> List
   }
 
   if preferences.is_empty() { fail nothing_possible("preferences") }
-  preferences
+  receipts.added_up(preferences)
 }
 
 fn second_quantity_of(entry: PreferenceEntry, place: Str) -> Quantity {

@@ -31,7 +31,7 @@ test "a file is read with its defaults, and without what has odds of 0" {
       Product { name: "sonho", tray_size: 4, tray_cost: 5, price: 3, standing_order: 2 },
     ],
     crowds: [Crowd { customers: 10, odds: 3 }],
-    preferences: [Preference { favorite: 0, second_choice: 1, odds: 7 }],
+    preferences: [Preference { favorite: 0, second_choice: 1, odds: 1 }],
   }
 }
 
