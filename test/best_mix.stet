@@ -15,6 +15,7 @@ const generated_count = 24
 const sold_out_count = 8
 const in_bags_count = 12
 const short_of_dough_count = 12
+const two_flavors_count = 8
 
 // None of these mornings should take more than a few seconds.
 const time_limit = 1m
@@ -63,6 +64,27 @@ fn main() {
   for seed in 0..short_of_dough_count {
     var rng = random.new(seed)
     check("short of dough, seed {seed}", short_of_dough(edit rng))
+  }
+
+  for seed in 0..two_flavors_count {
+    var rng = random.new(seed)
+    check_flavors("two flavors, seed {seed}", two_flavors(edit rng))
+  }
+}
+
+// Too many mixes tie for the reference. But the tie goes to one that has none of a pair's first
+// flavor, so the answer has to be the same as if that flavor couldn't be baked.
+fn check_flavors(name: Str, bakery: Bakery) {
+  var one_flavor = bakery
+  for id, edit product in one_flavor.products {
+    if bakery.products[id + 1..].any(later => later.price == product.price) {
+      product.max_trays = 0
+    }
+  }
+
+  check(name, one_flavor)
+  if recommendation(bakery) != recommendation(one_flavor) {
+    fail wrong(name, bakery, "a second flavor changes the answer")
   }
 }
 
@@ -191,4 +213,34 @@ fn short_of_dough(edit rng: Rng) -> Bakery {
   }
 
   bakery
+}
+
+// About 60 people want about 200 items. The products are in two pairs, anywhere in the list. One
+// pair or both are flavors, which are alike, and are the only products to share a price.
+fn two_flavors(edit rng: Rng) -> Bakery {
+  names = rng.sample(["a:", "b:", "c:", "d:"], 4)
+  var products = List<Product>(), preferences = List<Preference>()
+  for pair in 0..2 {
+    are_alike = pair == 0 or rng.chance(0.5)
+    tray_size = rng.between(6, 20)
+    tray_cost = reference.Money.units(tray_size * rng.between(20, 80))
+    cents = 100 * (pair + 1) + rng.between(0, 50)
+    for side in 0..2 {
+      (name, other) = (names[2 * pair + side], names[2 * pair + 1 - side])
+      price = reference.Money.units(if are_alike { cents } else { cents + 25 * side })
+      products.push(Product { name, tray_size, tray_cost, price })
+      for quantity in [1, rng.between(2, 4), rng.between(5, 7)] {
+        preferences.push(Preference {
+          favorite: name,
+          quantity,
+          second_choice: if are_alike or rng.chance(0.5) { other } else { none },
+          odds: rng.between(5, 15),
+        })
+      }
+    }
+  }
+
+  products.sort_by(product => product.name[..])
+  crowds = List.filled_by(rng.between(1, 3), _ => Crowd { customers: rng.between(55, 65), odds: 1 })
+  Bakery { oven_space: rng.between(15, 60), products, crowds, preferences }
 }
