@@ -10,6 +10,13 @@ pub type Measure =
   | sold_out(ProductId)
   | next_joins(Group)  // the odds that one more customer would be in this group
 
+pub fn Measure.product(self) -> ProductId {
+  match self {
+    :sold(product, _) | :left_over(product) | :sold_out(product) => product
+    :next_joins(group) => group.favorite
+  }
+}
+
 pub spec fn meaning(measure: Measure, preferences: [Preference], shelf: Shelf) -> Int {
   match measure {
     :sold(product, baked) => baked - shelf[product]

@@ -16,7 +16,7 @@ test "rows give the same totals as scattered shelves" (
   }
 
   opening: Shelf = [stocks[0] % 70, stocks[1] % 20, stocks[2] % 10, stocks[3] % 5]
-  var scattered = Shelves.scattered(Scattered(opening)), in_rows = Shelves.in_rows(Rows(opening))
+  var scattered = Weighted.scattered(Scattered(opening)), in_rows = Weighted.in_rows(Rows(opening))
   for _ in 0..14 {
     seen = [scattered.for_next_customer(preferences), in_rows.for_next_customer(preferences)]
     for id in 0..4 {
