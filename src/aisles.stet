@@ -6,6 +6,7 @@ import arrays
 import ./bakery { Bakery, Preference, ProductId, max_products }
 import ./counter { Shelf }
 import ./sequences { Measure, after_visit, led_by, over_sequences }
+import ./worth
 
 part proofs/aisles
 

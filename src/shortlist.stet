@@ -2,7 +2,8 @@
 //
 // Floats only ever rule a mix out, and only if it loses by more than their rounding could explain.
 // They never choose the winner, and no figure from here is printed.
-import ./bakery { Bakery, Count }
+import ./aisles { among }
+import ./bakery { Bakery, Count, ProductId }
 import ./counter { Shelf }
 import ./forecast { all_mornings }
 import ./grains { Target, chance_of, is_near }
@@ -20,13 +21,12 @@ fn slips_per_customer(bakery: Bakery) -> Int { takings.slips_per_customer(bakery
 // About this many of the table's cells can be updated in the time of one of a forecast's moves.
 const cells_per_move = 50.0
 
-// The exact expected profit, in grains, lies between these.
+// An exact amount, in grains, lies between these.
 data Bounds { low: i128, high: i128 }
 
-spec fn Bounds.hold(self, bakery: Bakery, mix: Mix) -> Bool {
-  @low * all_mornings(bakery)
-    <= profit_of(bakery, mix) * scale_of(bakery)
-    <= @high * all_mornings(bakery)
+// The amount is in cents, times `all_mornings`.
+spec fn Bounds.hold(self, bakery: Bakery, amount: Int) -> Bool {
+  @low * all_mornings(bakery) <= amount * scale_of(bakery) <= @high * all_mornings(bakery)
 }
 
 // Returns the candidates that may have the highest expected profit, in the same order.
@@ -75,30 +75,77 @@ fn is_quicker_to_forecast(bakery: Bakery, candidates: [Mix]) -> Bool {
   var shelves = 1.0
   for kinds in 1..=bakery.preferences.size { shelves *= (crowd + F64(kinds)) / F64(kinds) }
 
+  openings = candidates.map(mix => mixes.opening_shelf(bakery, mix))
   moves = F64(candidates.size) * shelves * F64(bakery.preferences.size)
-  moves * cells_per_move < takings.size_for(bakery, candidates) * crowd
+  moves * cells_per_move < takings.size_for(bakery, openings) * crowd
 }
 
+// Each aisle gets a table of its own, and their takings are added up.
 fn profit_bounds(bakery: Bakery, candidates: [Mix]) -> List<Bounds> {
   proved require every mix in candidates { is_allowed(bakery, mix) }
-  claim result.size == candidates.size, every at, mix in candidates { result[at].hold(bakery, mix) }
-
-  at_counter = counter_takings(bakery, candidates)
-  List.filled_by(candidates.size, at => bounds_of(bakery, candidates[at], at_counter[at]))
-}
-
-// Estimates each candidate's takings at the counter, in cents, averaged over the crowds.
-fn counter_takings(bakery: Bakery, candidates: [Mix]) -> List<F64> {
   claim result.size == candidates.size
-  claim every at, mix in candidates {
-    is_average(bakery, result[at], on_sale(bakery, mix), bakery.largest_crowd())
+  claim every at, mix in candidates { result[at].hold(bakery, profit_of(bakery, mix)) } by {
+    worth.profit_is_takings(bakery, mix)
   }
 
-  var table = Takings(bakery, candidates)
-  positions = candidates.map(mix => table.position(mixes.opening_shelf(bakery, mix)))
-  var cents = List.filled(candidates.size, 0.0)
+  aisle_of = aisles.of(bakery)
+  scale = scale_of(bakery)
+  var bounds = candidates.map(mix => {
+    settled = before_opening(bakery, mix) * scale
+    Bounds { low: settled, high: settled }
+  })
+
+  // An empty shelf takes nothing, since it takes as much as two of them.
+  proof aisles.crowds_add_up(bakery, aisle_of, 0, [0; 4], bakery.largest_crowd())
+  for aisle in 0..aisles.count(aisle_of) {
+    invariant bounds.size == candidates.size
+    invariant every at, mix in candidates {
+      bounds[at].hold(bakery, profit_up_to(bakery, mix, aisle_of, aisle))
+    }
+
+    openings = candidates.map(mix => aisles.only(mixes.opening_shelf(bakery, mix), aisle_of, aisle))
+    spec before = bounds
+    add_takings(edit bounds, bakery, openings)
+    prove every at, mix in candidates {
+      bounds[at].hold(bakery, profit_up_to(bakery, mix, aisle_of, aisle + 1))
+    } by {
+      opens_aisle(bakery, mix, aisle_of, aisle, before[at], bounds[at])
+    }
+  }
+
+  bounds
+}
+
+fn add_takings(edit bounds: [Bounds], bakery: Bakery, openings: [Shelf]) {
+  require bounds.size == openings.size
+  claim every at, opening in openings {
+    adds_takings(bakery, opening, (old bounds)[at], bounds[at])
+  }
+
+  cents = counter_takings(bakery, openings)
+  prove every at, opening in openings { is_close(bakery, cents[at], opening) } by {
+    average_is_close(bakery, cents[at], opening)
+  }
+
+  scale = scale_of(bakery)
+  margin = i128(slips_per_customer(bakery)) * bakery.largest_crowd() * grains.slip
+  for at, edit each in bounds {
+    estimate = grains.of(cents[at], scale)
+    each = Bounds { low: each.low + estimate - margin, high: each.high + estimate + margin }
+  }
+}
+
+// Estimates each shelf's takings at the counter, in cents, averaged over the crowds.
+fn counter_takings(bakery: Bakery, openings: [Shelf]) -> List<F64> {
+  claim result.size == openings.size
+  claim every at, opening in openings {
+    is_average(bakery, result[at], opening, bakery.largest_crowd())
+  }
+
+  var table = Takings(bakery, openings)
+  positions = openings.map(opening => table.position(opening))
+  var cents = List.filled(openings.size, 0.0)
   spec shelves = table.shelves
-  spec openings = candidates.map(mix => on_sale(bakery, mix))
   prove every at, opening in openings {
     positions[at] < shelves.size and takings.is_as_good(bakery, shelves[positions[at]], opening)
   }
@@ -106,7 +153,7 @@ fn counter_takings(bakery: Bakery, candidates: [Mix]) -> List<F64> {
   proof starts_at_zero(bakery)
   for served in 0..bakery.largest_crowd() {
     invariant table.bakery == bakery, table.customers == served, table.shelves == shelves
-    invariant cents.size == candidates.size
+    invariant cents.size == openings.size
     invariant every at, opening in openings { is_average(bakery, cents[at], opening, served) }
 
     table.add_customer()
@@ -116,7 +163,7 @@ fn counter_takings(bakery: Bakery, candidates: [Mix]) -> List<F64> {
 
     chance = F64(odds) / F64(bakery.total_crowd_odds())
     for at, position in positions {
-      invariant cents.size == candidates.size
+      invariant cents.size == openings.size
       invariant every other, opening in openings {
         is_average(bakery, cents[other], opening, served + Int(other < at))
       }
@@ -128,19 +175,6 @@ fn counter_takings(bakery: Bakery, candidates: [Mix]) -> List<F64> {
   }
 
   cents
-}
-
-fn bounds_of(bakery: Bakery, mix: Mix, at_counter: F64) -> Bounds {
-  proved require is_allowed(bakery, mix),
-    is_average(bakery, at_counter, on_sale(bakery, mix), bakery.largest_crowd())
-  claim result.hold(bakery, mix)
-
-  scale = scale_of(bakery)
-  profit = grains.of(at_counter, scale) + before_opening(bakery, mix) * scale
-  margin = i128(slips_per_customer(bakery)) * bakery.largest_crowd() * grains.slip
-  proof average_is_close(bakery, at_counter, on_sale(bakery, mix))
-  proof worth.profit_is_takings(bakery, mix)
-  Bounds { low: profit - margin, high: profit + margin }
 }
 
 fn before_opening(bakery: Bakery, mix: Mix) -> i128 {

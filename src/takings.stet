@@ -1,4 +1,4 @@
-// Estimates the counter's takings in floats, for all the candidate mixes at once.
+// Estimates the counter's takings in floats, for many opening shelves at once.
 //
 // It works backward from closing time. With one more customer to come, a shelf is worth what that
 // customer pays, plus the worth of the shelf that they leave.
@@ -97,11 +97,11 @@ pub spec fn is_estimate(bakery: Bakery, cents: F64, shelf: Shelf, customers: Int
 }
 
 // Starts at closing time, when every shelf is worth nothing.
-pub fn Takings.new(bakery: Bakery, candidates: [Mix]) -> Takings {
+pub fn Takings.new(bakery: Bakery, openings: [Shelf]) -> Takings {
   claim result.bakery == bakery, result.customers == 0
 
   most_taken = counter.most_taken(bakery.preferences)
-  most_sales = most_sales_of(bakery, candidates)
+  most_sales = most_sales_of(bakery, openings)
   var size: ListSize = 0
   var rows = List<Row>(), spans = Map<Shelf, Span>(), known = Map<Shelf, Frozen<Habits>>()
   spec var shelves = List<Shelf>()
@@ -165,23 +165,23 @@ fn Span.start_of(self, shelves: Int) -> Size {
   @start
 }
 
-// Returns roughly how many shelves the table for these mixes would have.
-pub fn size_for(bakery: Bakery, candidates: [Mix]) -> F64 {
-  most_sales = most_sales_of(bakery, candidates)
+// Returns roughly how many shelves the table for these openings would have.
+pub fn size_for(bakery: Bakery, openings: [Shelf]) -> F64 {
+  most_sales = most_sales_of(bakery, openings)
   var in_all = 1.0, per_mix = 1.0
   for id, product in bakery.products {
     in_all *= F64(most_sales[id] + 1)
     per_mix *= F64(min(product.tray_size, most_sales[id] + 1))
   }
 
-  min(in_all, per_mix * F64(candidates.size))
+  min(in_all, per_mix * F64(openings.size))
 }
 
-// Returns the most of each product that any of these mixes could sell at the counter.
-fn most_sales_of(bakery: Bakery, candidates: [Mix]) -> Shelf {
+// Returns the most of each product that could be sold from any of these shelves.
+fn most_sales_of(bakery: Bakery, openings: [Shelf]) -> Shelf {
   var most: Shelf = [0; max_products]
-  for mix in candidates {
-    for id, stock in mixes.opening_shelf(bakery, mix) { most[id] = max(most[id], stock) }
+  for opening in openings {
+    for id, stock in opening { most[id] = max(most[id], stock) }
   }
 
   counter.within_reach(most, counter.most_taken(bakery.preferences), bakery.largest_crowd())
