@@ -16,6 +16,7 @@ const sold_out_count = 8
 const in_bags_count = 12
 const short_of_dough_count = 12
 const two_flavors_count = 8
+const party_count = 12
 
 // None of these mornings should take more than a few seconds.
 const time_limit = 1m
@@ -69,6 +70,11 @@ fn main() {
   for seed in 0..two_flavors_count {
     var rng = random.new(seed)
     check_flavors("two flavors, seed {seed}", two_flavors(edit rng))
+  }
+
+  for seed in 0..party_count {
+    var rng = random.new(seed)
+    check("party, seed {seed}", party(edit rng))
   }
 }
 
@@ -243,4 +249,40 @@ fn two_flavors(edit rng: Rng) -> Bakery {
   products.sort_by(product => product.name[..])
   crowds = List.filled_by(rng.between(1, 3), _ => Crowd { customers: rng.between(55, 65), odds: 1 })
   Bakery { oven_space: rng.between(15, 60), products, crowds, preferences }
+}
+
+// Up to 14 customers each want one or two boxes of up to 25, and the oven is roomy. One kind of
+// order may not be whole boxes, and nor may the standing orders.
+fn party(edit rng: Rng) -> Bakery {
+  names: List<Text> = ["a:", "b:", "c:", "d:"]
+  box = rng.between(15, 25)
+  var products = List<Product>(), preferences = List<Preference>()
+  for name in names {
+    tray_size = box * rng.between(1, 2)
+    price_cents = rng.between(100, 300)
+    products.push(Product {
+      name,
+      tray_size,
+      tray_cost: reference.Money.units(tray_size * price_cents * rng.between(20, 50) / 100),
+      price: reference.Money.units(price_cents),
+      standing_order: if rng.chance(0.25) { rng.between(1, 60) } else { 0 },
+    })
+
+    for boxes in 1..=2 {
+      other = rng.sample(names.filter(each => each != name), 1)[0]
+      preferences.push(Preference {
+        favorite: name,
+        quantity: box * boxes,
+        second_choice: if rng.chance(0.8) { other } else { none },
+        odds: rng.between(1, 5),
+      })
+    }
+  }
+
+  if rng.chance(0.7) {
+    preferences[rng.below(preferences.size)].quantity = rng.between(10, 50)
+  }
+
+  crowds = List.filled_by(rng.between(1, 3), _ => Crowd { customers: rng.between(10, 14), odds: 1 })
+  Bakery { oven_space: rng.between(30, 60), products, crowds, preferences }
 }

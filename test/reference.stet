@@ -104,6 +104,7 @@ pub fn profits(bakery: Bakery, mixes: [Trays]) -> List<F64> {
     chance = bakery.chance_of_crowd(customers)
     for at, opening in openings { totals[at] -= chance * unsold[opening] }
     unsold = parallel.filled_by(unsold.size, shelf => {
+      if shelf * chances.size >= after_visit.size { return unsold[shelf] }  // Nobody finds it.
       var average = 0.0
       for kind, next in after_visit[shelf * chances.size..][..chances.size] {
         average += chances[kind] * unsold[next]
@@ -125,26 +126,26 @@ fn Shelves.position(edit self, shelf: Shelf) -> u32 {
   u32(@all.size - 1)
 }
 
-// Adds every shelf that customers could make of these. For each shelf in turn, it returns the
-// position of the one that each kind of customer leaves.
+// Adds every shelf that the largest crowd could make of these. For each shelf that a customer could
+// find, it returns the position of the one that each kind of customer leaves.
 fn Shelves.follow(edit self, bakery: Bakery) -> List<u32> {
   wishes = bakery.preferences.map(each => [
     bakery.id_of(each.favorite),
     bakery.id_of(each.second_choice else each.favorite),
   ])
 
-  var after_visit = List<u32>(), at = 0
-  while at < @all.size {
-    for kind, [favorite, second] in wishes {
-      preference = bakery.preferences[kind]
-      var shelf = copy @all[at]
-      missing = max(preference.quantity - shelf[favorite], 0)
-      shelf[favorite] -= u16(preference.quantity - missing)
-      shelf[second] -= u16(min(preference.second_items(missing), shelf[second]))
-      after_visit.push(@position(shelf))
+  var after_visit = List<u32>()
+  for _ in 0..bakery.largest_crowd() {
+    for at in after_visit.size / wishes.size..@all.size {
+      for kind, [favorite, second] in wishes {
+        preference = bakery.preferences[kind]
+        var shelf = copy @all[at]
+        missing = max(preference.quantity - shelf[favorite], 0)
+        shelf[favorite] -= u16(preference.quantity - missing)
+        shelf[second] -= u16(min(preference.second_items(missing), shelf[second]))
+        after_visit.push(@position(shelf))
+      }
     }
-
-    at += 1
   }
 
   after_visit
