@@ -135,12 +135,12 @@ spec fn are_measurable(bakery: Bakery, outcomes: [Outcome]) -> Bool {
   }
 }
 
-proof fn visit_is_measurable(bakery: Bakery, shelf: Shelf, sales: [Basket], visit: Visit) {
-  require is_visit(bakery, shelf, sales, visit)
-  claim are_measurable(bakery, visit.outcomes)
-  claim visit.outcomes.sum(outcome => outcome.odds) == all_odds(bakery.preferences)
+proof fn outcomes_are_measurable(bakery: Bakery, shelf: Shelf, outcomes: [Outcome]) {
+  require all_odds(bakery.preferences) <= Int.max_value()
+  require are_outcomes(bakery.preferences, shelf, outcomes)
+  claim are_measurable(bakery, outcomes)
 
-  worth.odds_add_up(bakery.preferences, shelf, visit.outcomes)
+  worth.odds_add_up(bakery.preferences, shelf, outcomes)
   prove every preference in bakery.preferences {
     0 <= worth.paid(bakery, counter.basket_of(preference, shelf)) <= bakery.highest_bill_cents()
   } by {
@@ -238,6 +238,110 @@ spec fn partial_target(
   }
 }
 
+// What the next customer pays, plus the shares of the first few of the `rest`. Those are the
+// estimates for the shelves that the outcomes leave.
+pub spec fn with_rest(bakery: Bakery, outcomes: [Outcome], rest: [F64], done: Int) -> F64 {
+  decreases done
+
+  if not (0 < done <= min(outcomes.size, rest.size)) { return pays_for(bakery, outcomes) }
+  with_rest(bakery, outcomes, rest, done - 1)
+    + chance_to(bakery, outcomes[done - 1]) * rest[done - 1]
+}
+
+pub spec fn is_rest(
+  bakery: Bakery,
+  customers: Int,
+  shelf: Shelf,
+  outcomes: [Outcome],
+  rest: [F64],
+) -> Bool {
+  rest.size == outcomes.size and every at, outcome in outcomes {
+    is_estimate(bakery, rest[at], without(shelf, outcome.basket), customers)
+  }
+}
+
+proof fn shares_are_near(
+  bakery: Bakery,
+  customers: Count,
+  shelf: Shelf,
+  outcomes: [Outcome],
+  rest: [F64],
+  done: Int,
+) {
+  require customers <= bakery.largest_crowd(), 0 <= done <= outcomes.size
+  require are_measurable(bakery, outcomes), is_rest(bakery, customers, shelf, outcomes, rest)
+  decreases done
+  claim is_near(
+    with_rest(bakery, outcomes, rest, done),
+    scale_of(bakery),
+    partial_target(bakery, shelf, outcomes, done, customers),
+  )
+
+  if done > 0 {
+    last = outcomes[done - 1]
+    left = without(shelf, last.basket)
+    so_far = partial_target(bakery, shelf, outcomes, done - 1, customers)
+    shares_are_near(bakery, customers, shelf, outcomes, rest, done - 1)
+    target_fits(bakery, left, customers)
+    grains.adds_share(
+      with_rest(bakery, outcomes, rest, done - 1),
+      so_far,
+      last.odds,
+      all_odds(bakery.preferences),
+      rest[done - 1],
+      target_of(bakery, left, customers),
+      scale_of(bakery),
+    )
+    prove so_far.plus(last.odds, target_of(bakery, left, customers))
+      == partial_target(bakery, shelf, outcomes, done, customers)
+  } else {
+    payment_is_near(bakery, outcomes)
+    grains.stays_near(
+      pays_for(bakery, outcomes),
+      scale_of(bakery),
+      payment_target(bakery, outcomes),
+      all_sequences(bakery, customers),
+      partial_target(bakery, shelf, outcomes, 0, customers),
+    )
+  }
+}
+
+proof fn target_is_takings(bakery: Bakery, customers: Count, shelf: Shelf, outcomes: [Outcome]) {
+  require are_outcomes(bakery.preferences, shelf, outcomes), outcomes.size <= most_outcomes(bakery)
+  claim partial_target(bakery, shelf, outcomes, outcomes.size, customers)
+    .is_within(target_of(bakery, shelf, customers + 1))
+
+  worth.odds_add_up(bakery.preferences, shelf, outcomes)
+  worth.takings_by_outcome(bakery, shelf, outcomes, customers)
+  weight = all_sequences(bakery, customers + 1)
+  prove weight == all_odds(bakery.preferences) * all_sequences(bakery, customers)
+}
+
+// This is one step back from closing time, however a table keeps its shelves.
+pub proof fn one_more_customer(
+  bakery: Bakery,
+  customers: Count,
+  shelf: Shelf,
+  outcomes: [Outcome],
+  rest: [F64],
+) {
+  require customers <= bakery.largest_crowd(), all_odds(bakery.preferences) <= Int.max_value()
+  require are_outcomes(bakery.preferences, shelf, outcomes), outcomes.size <= most_outcomes(bakery)
+  require is_rest(bakery, customers, shelf, outcomes, rest)
+  claim is_estimate(bakery, with_rest(bakery, outcomes, rest, outcomes.size), shelf, customers + 1)
+
+  outcomes_are_measurable(bakery, shelf, outcomes)
+  shares_are_near(bakery, customers, shelf, outcomes, rest, outcomes.size)
+  target_is_takings(bakery, customers, shelf, outcomes)
+  grains.stays_near(
+    with_rest(bakery, outcomes, rest, outcomes.size),
+    scale_of(bakery),
+    partial_target(bakery, shelf, outcomes, outcomes.size, customers),
+    1,
+    target_of(bakery, shelf, customers + 1),
+  )
+}
+
 // What `update_shelves` has added up for one shelf after the first few steps.
 spec fn with_steps(cents: [F64], row: Row, visit: Visit, done: Int, stock: Int) -> F64 {
   decreases done
@@ -286,85 +390,27 @@ spec fn is_updated(before: [F64], row: Row, stock: Int, after: [F64]) -> Bool {
   }
 }
 
-// Each step reads an estimate for the shelf that its outcome leaves.
-spec fn reads_estimates(
-  bakery: Bakery,
-  customers: Int,
-  cents: [F64],
-  row: Row,
-  visit: Visit,
-  stock: Int,
-) -> Bool {
-  visit.steps.size == visit.outcomes.size and every at, step in visit.steps {
-    identical(step.chance, chance_to(bakery, visit.outcomes[at]))
-      and is_estimate(
-        bakery,
-        source(cents, row, step, stock),
-        without(stocked(row.first, stock), visit.outcomes[at].basket),
-        customers,
-      )
-  }
+spec fn sources(cents: [F64], row: Row, visit: Visit, stock: Int) -> [F64] {
+  visit.steps.map(step => source(cents, row, step, stock))
 }
 
-proof fn steps_are_near(
+proof fn steps_are_shares(
   bakery: Bakery,
-  customers: Count,
   cents: [F64],
   row: Row,
   visit: Visit,
   stock: Int,
   done: Int,
 ) {
-  require customers <= bakery.largest_crowd(), 0 <= done <= visit.steps.size
-  require are_measurable(bakery, visit.outcomes),
-    identical(visit.cents, pays_for(bakery, visit.outcomes))
-  require reads_estimates(bakery, customers, cents, row, visit, stock)
+  require 0 <= done <= visit.steps.size, identical(visit.cents, pays_for(bakery, visit.outcomes))
+  require are_steps(bakery, visit.outcomes, row.habits.sales, visit.steps)
   decreases done
-  claim is_near(
+  claim identical(
     with_steps(cents, row, visit, done, stock),
-    scale_of(bakery),
-    partial_target(bakery, stocked(row.first, stock), visit.outcomes, done, customers),
+    with_rest(bakery, visit.outcomes, sources(cents, row, visit, stock), done),
   )
 
-  shelf = stocked(row.first, stock)
-  if done > 0 {
-    last = visit.outcomes[done - 1]
-    rest = without(shelf, last.basket)
-    so_far = partial_target(bakery, shelf, visit.outcomes, done - 1, customers)
-    steps_are_near(bakery, customers, cents, row, visit, stock, done - 1)
-    target_fits(bakery, rest, customers)
-    grains.adds_share(
-      with_steps(cents, row, visit, done - 1, stock),
-      so_far,
-      last.odds,
-      all_odds(bakery.preferences),
-      source(cents, row, visit.steps[done - 1], stock),
-      target_of(bakery, rest, customers),
-      scale_of(bakery),
-    )
-    prove so_far.plus(last.odds, target_of(bakery, rest, customers))
-      == partial_target(bakery, shelf, visit.outcomes, done, customers)
-  } else {
-    payment_is_near(bakery, visit.outcomes)
-    grains.stays_near(
-      visit.cents,
-      scale_of(bakery),
-      payment_target(bakery, visit.outcomes),
-      all_sequences(bakery, customers),
-      partial_target(bakery, shelf, visit.outcomes, 0, customers),
-    )
-  }
-}
-
-proof fn target_is_takings(bakery: Bakery, customers: Count, shelf: Shelf, outcomes: [Outcome]) {
-  require are_outcomes(bakery.preferences, shelf, outcomes), outcomes.size <= most_outcomes(bakery)
-  claim partial_target(bakery, shelf, outcomes, outcomes.size, customers)
-    .is_within(target_of(bakery, shelf, customers + 1))
-
-  worth.odds_add_up(bakery.preferences, shelf, outcomes)
-  worth.takings_by_outcome(bakery, shelf, outcomes, customers)
-  weight = all_sequences(bakery, customers + 1)
-  prove weight == all_odds(bakery.preferences) * all_sequences(bakery, customers)
+  if done > 0 { steps_are_shares(bakery, cents, row, visit, stock, done - 1) }
 }
 
 proof fn finds_sources(
@@ -379,7 +425,13 @@ proof fn finds_sources(
   require is_linked(shelves, row), stock < row.size
   require is_visit(bakery, stocked(row.first, stock), row.habits.sales, visit)
   require all_estimated(bakery, before, shelves, 0, row.start + row.size, customers)
-  claim reads_estimates(bakery, customers, before, row, visit, stock)
+  claim is_rest(
+    bakery,
+    customers,
+    stocked(row.first, stock),
+    visit.outcomes,
+    sources(before, row, visit, stock),
+  )
 
   prove every at, step in visit.steps {
     shelves[row.after_sale[step.sale] + stock - step.first_items]
@@ -404,17 +456,9 @@ proof fn cell_is_estimated(
   visit = visit_at(row, stock)
   seen = stocked(row.first, min(stock, row.habits.visits.size - 1))
   visits_alike(bakery, seen, shelf, row.habits.sales, visit)
-  visit_is_measurable(bakery, shelf, row.habits.sales, visit)
   finds_sources(bakery, customers, shelves, row, before, stock, visit)
-  steps_are_near(bakery, customers, before, row, visit, stock, visit.steps.size)
-  target_is_takings(bakery, customers, shelf, visit.outcomes)
-  grains.stays_near(
-    updated(before, row, stock),
-    scale_of(bakery),
-    partial_target(bakery, shelf, visit.outcomes, visit.outcomes.size, customers),
-    1,
-    target_of(bakery, shelf, customers + 1),
-  )
+  steps_are_shares(bakery, before, row, visit, stock, visit.steps.size)
+  one_more_customer(bakery, customers, shelf, visit.outcomes, sources(before, row, visit, stock))
 }
 
 proof fn row_is_estimated(
