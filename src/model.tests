@@ -90,6 +90,18 @@ fn Expected.close(edit self, bakery: Bakery, morning: Morning, weight: Int) {
   }
 }
 
+// What the customers pay on average, without the standing orders.
+pub fn counter_cents(bakery: Bakery, trays: [Int; 4]) -> F64 {
+  totals = expected(bakery, trays)
+  var numerator = 0
+  for id, product in bakery.products {
+    sold_at_counter = totals.sold[id] - product.standing_order * totals.mornings
+    numerator += sold_at_counter * product.price.units
+  }
+
+  F64(numerator) / F64(totals.mornings)
+}
+
 // Tries every mix that could be baked. Ties go to the least oven space, and then to the fewest
 // trays of the earlier products.
 pub fn best_mix(bakery: Bakery) -> [Int; 4] {

@@ -23,6 +23,22 @@ pub fn corner_bakery() -> Bakery {
   }
 }
 
+// A dozen customers each want a tray or two, and would take the next product in its place.
+pub fn party() -> Bakery {
+  Bakery {
+    oven_space: 40,
+    products: List.filled(4, Product { name: "kibe", tray_size: 25, tray_cost: 13, price: 1.5 }),
+    crowds: [Crowd { customers: 12, odds: 1 }],
+    preferences: List.filled_by(8, at => Preference {
+      favorite: at / 2,
+      quantity: 25 + at % 2 * 25,
+      second_choice: (at / 2 + 1) % 4,
+      second_quantity: 25 + at % 2 * 25,
+      odds: 1,
+    }),
+  }
+}
+
 // The numbers are small, so that a test can try every mix on every sequence of customers, and so
 // that sell-outs and ties are common.
 pub type UpToThree = Int where 0 <= it <= 3

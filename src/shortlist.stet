@@ -10,16 +10,14 @@ import ./grains { Target, chance_of, is_near }
 import ./mixes { Mix, is_allowed, on_sale }
 import ./ranking { profit_of }
 import ./sequences
-import ./takings { Takings, scale_of }
+import ./tables { Table }
+import ./takings { scale_of }
 import ./worth { all_sequences, odds_up_to }
 
 part proofs/shortlist
 
 // Averaging over the crowds may slip twice more for each customer.
 fn slips_per_customer(bakery: Bakery) -> Int { takings.slips_per_customer(bakery) + 2 }
-
-// About this many of the table's cells can be updated in the time of one of a forecast's moves.
-const cells_per_move = 50.0
 
 // An exact amount, in grains, lies between these.
 data Bounds { low: i128, high: i128 }
@@ -39,8 +37,6 @@ pub fn contenders(bakery: Bakery, candidates: [Mix]) -> List<Mix> {
   claim every mix in candidates {
     result.has(mix) or any rival in result { profit_of(bakery, rival) > profit_of(bakery, mix) }
   }
-
-  if is_quicker_to_forecast(bakery, candidates) { return copy candidates }
 
   bounds = profit_bounds(bakery, candidates)
   leader = bounds.find_max_by(each => each.low) else panic("there's a candidate")
@@ -64,20 +60,6 @@ pub fn contenders(bakery: Bakery, candidates: [Mix]) -> List<Mix> {
   }
 
   kept
-}
-
-// The table has every shelf that any mix could open with or sell down to. A few customers who buy
-// in bulk reach so few of those that it's quicker to forecast every mix, and the table may not even
-// fit in memory.
-fn is_quicker_to_forecast(bakery: Bakery, candidates: [Mix]) -> Bool {
-  // A forecast meets about one shelf for each way to pick that many customers, or fewer.
-  crowd = F64(bakery.largest_crowd())
-  var shelves = 1.0
-  for kinds in 1..=bakery.preferences.size { shelves *= (crowd + F64(kinds)) / F64(kinds) }
-
-  openings = candidates.map(mix => mixes.opening_shelf(bakery, mix))
-  moves = F64(candidates.size) * shelves * F64(bakery.preferences.size)
-  moves * cells_per_move < takings.size_for(bakery, openings) * crowd
 }
 
 // Each aisle gets a table of its own, and their takings are added up.
@@ -142,17 +124,17 @@ fn counter_takings(bakery: Bakery, openings: [Shelf]) -> List<F64> {
     is_average(bakery, result[at], opening, bakery.largest_crowd())
   }
 
-  var table = Takings(bakery, openings)
+  var table = Table(bakery, openings)
   positions = openings.map(opening => table.position(opening))
   var cents = List.filled(openings.size, 0.0)
-  spec shelves = table.shelves
+  spec shelves = table.shelves()
   prove every at, opening in openings {
     positions[at] < shelves.size and takings.is_as_good(bakery, shelves[positions[at]], opening)
   }
 
   proof starts_at_zero(bakery)
   for served in 0..bakery.largest_crowd() {
-    invariant table.bakery == bakery, table.customers == served, table.shelves == shelves
+    invariant table.bakery() == bakery, table.customers() == served, table.shelves() == shelves
     invariant cents.size == openings.size
     invariant every at, opening in openings { is_average(bakery, cents[at], opening, served) }
 

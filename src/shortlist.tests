@@ -40,8 +40,8 @@ test "a long morning's bounds are within a thousandth of a cent" {
   }
 }
 
-// The table would have 151^4 shelves.
-test "a few customers who buy in bulk get no table" {
+// A full table would have 151^4 shelves.
+test "a few customers who buy in bulk get a shortlist too" {
   shop = Bakery {
     oven_space: 4,
     products: List.filled(4, Product { name: "roll", tray_size: 200, tray_cost: 1, price: 1 }),
@@ -49,7 +49,5 @@ test "a few customers who buy in bulk get no table" {
     preferences: List.filled_by(4, favorite => Preference { favorite, quantity: 50, odds: 1 }),
   }
 
-  candidates = mixes.candidates(shop, [1; 4])
-  expect is_quicker_to_forecast(shop, candidates)
-  expect contenders(shop, candidates) == candidates
+  expect contenders(shop, mixes.candidates(shop, [1; 4])) == [[1; 4]]
 }

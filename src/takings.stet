@@ -59,7 +59,7 @@ data Step { chance: F64, first_items: Items, sale: Size }
 
 // Returns the most things that one customer may do at any shelf. A basket of up to q items holds
 // nothing, one product in 4q ways, or two in 3q(q - 1) ways.
-fn most_outcomes(bakery: Bakery) -> Int {
+pub fn most_outcomes(bakery: Bakery) -> Int {
   claim 1 <= result <= 8000
 
   items = bakery.largest_quantity()
@@ -259,7 +259,7 @@ fn visit(bakery: Bakery, shelf: ProofOnly<Shelf>, outcomes: [Outcome], sales: [B
   Visit { cents, steps, outcomes: proof_only(outcomes) }
 }
 
-fn bill_of(bakery: Bakery, basket: Basket) -> Int {
+pub fn bill_of(bakery: Bakery, basket: Basket) -> Int {
   claim result == worth.paid(bakery, basket)
 
   var cents = 0

@@ -93,7 +93,7 @@ spec fn is_visit(bakery: Bakery, shelf: Shelf, sales: [Basket], visit: Visit) ->
 }
 
 // What the next customer pays, as `visit` adds it up.
-spec fn pays_for(bakery: Bakery, outcomes: [Outcome]) -> F64 {
+pub spec fn pays_for(bakery: Bakery, outcomes: [Outcome]) -> F64 {
   last = outcomes.last() else return 0.0
   pays_for(bakery, outcomes[..outcomes.size - 1])
     + chance_to(bakery, last) * F64(bill_of(bakery, last.basket))
@@ -198,7 +198,7 @@ spec fn all_estimated(
     and every cell in from..to { is_estimate(bakery, cents[cell], shelves[cell], customers) }
 }
 
-proof fn starts_at_zero(bakery: Bakery) {
+pub proof fn starts_at_zero(bakery: Bakery) {
   claim every shelf: Shelf { is_estimate(bakery, 0.0, shelf, 0) } by {
     grains.zero_is_near(scale_of(bakery), target_of(bakery, shelf, 0))
   }

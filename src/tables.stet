@@ -1,0 +1,79 @@
+// Chooses between the two kinds of table that can estimate the takings of some opening shelves.
+import ./bakery { Bakery, Count }
+import ./counter { Shelf }
+import ./reachable { Reachable }
+import ./takings { Takings, is_as_good, is_estimate }
+
+// About this many of a full table's cells can be updated in the time that it takes to look up one
+// shelf that a customer leaves.
+const cells_per_lookup = 50.0
+
+pub type Table = full(Takings) | sparse(Reachable)
+
+pub spec fn Table.bakery(self) -> Bakery {
+  match self {
+    :full(table) => table.bakery
+    :sparse(table) => table.bakery
+  }
+}
+
+// How many customers are still to come.
+pub spec fn Table.customers(self) -> Count {
+  match self {
+    :full(table) => table.customers
+    :sparse(table) => table.customers
+  }
+}
+
+pub spec fn Table.shelves(self) -> [Shelf] {
+  match self {
+    :full(table) => table.shelves
+    :sparse(table) => table.shelves()
+  }
+}
+
+pub fn Table.new(bakery: Bakery, openings: [Shelf]) -> Table {
+  claim result.bakery() == bakery, result.customers() == 0
+
+  if is_sparse_quicker(bakery, openings) {
+    :sparse(Reachable(bakery, openings))
+  } else {
+    :full(Takings(bakery, openings))
+  }
+}
+
+fn is_sparse_quicker(bakery: Bakery, openings: [Shelf]) -> Bool {
+  lookups = reachable.size_for(bakery, openings) * F64(bakery.preferences.size)
+  updates = takings.size_for(bakery, openings) * F64(bakery.largest_crowd())
+  reachable.suits(bakery) and lookups * cells_per_lookup < updates
+}
+
+pub fn Table.position(self, opening: Shelf) -> Size {
+  claim result < @shelves().size, is_as_good(@bakery(), @shelves()[result], opening)
+
+  match self {
+    :full(table) => table.position(opening)
+    :sparse(table) => table.position(opening)
+  }
+}
+
+pub fn Table.cents_at(self, position: Size) -> F64 {
+  claim position < @shelves().size
+    and is_estimate(@bakery(), result, @shelves()[position], @customers())
+
+  match self {
+    :full(table) => table.cents_at(position)
+    :sparse(table) => table.cents_at(position)
+  }
+}
+
+pub fn Table.add_customer(edit self) {
+  proved require @customers() < @bakery().largest_crowd()
+  claim @customers() == (old self).customers() + 1, @bakery() == (old self).bakery()
+  claim @shelves() == (old self).shelves()
+
+  match edit self {
+    :full(table) => table.add_customer()
+    :sparse(table) => table.add_customer()
+  }
+}
