@@ -2,11 +2,13 @@
 //
 // Floats only ever rule a mix out, and only if it loses by more than their rounding could explain.
 // They never choose the winner, and no figure from here is printed.
+import parallel
 import ./aisles { among }
 import ./bakery { Bakery, Count, ProductId }
 import ./counter { Shelf }
 import ./forecast { all_mornings }
 import ./grains { Target, chance_of, is_near }
+import ./layouts { Layout }
 import ./mixes { Mix, is_allowed, on_sale }
 import ./ranking { profit_of }
 import ./sequences
@@ -104,7 +106,7 @@ fn add_takings(edit bounds: [Bounds], bakery: Bakery, openings: [Shelf]) {
     adds_takings(bakery, opening, (old bounds)[at], bounds[at])
   }
 
-  cents = counter_takings(bakery, openings)
+  cents = counter_takings(bakery, openings, layouts.choose(bakery, openings))
   prove every at, opening in openings { is_close(bakery, cents[at], opening) } by {
     average_is_close(bakery, cents[at], opening)
   }
@@ -118,13 +120,30 @@ fn add_takings(edit bounds: [Bounds], bakery: Bakery, openings: [Shelf]) {
 }
 
 // Estimates each shelf's takings at the counter, in cents, averaged over the crowds.
-fn counter_takings(bakery: Bakery, openings: [Shelf]) -> List<F64> {
-  claim result.size == openings.size
-  claim every at, opening in openings {
-    is_average(bakery, result[at], opening, bakery.largest_crowd())
+fn counter_takings(bakery: Bakery, openings: [Shelf], layout: Layout) -> List<F64> {
+  proved require layout.covers(openings.size)
+  claim are_averages(bakery, result, openings)
+
+  cuts = layout.cuts[..]
+  batches = parallel.filled_by(
+    cuts.size - 1,
+    at => from_one_table(bakery, openings[cuts[at]..cuts[at + 1]], layout.is_sparse),
+  )
+
+  var cents = List<F64>()
+  for at, batch in batches {
+    invariant are_averages(bakery, cents, openings[..cuts[at]])
+
+    cents.extend(batch)
   }
 
-  var table = Table(bakery, openings)
+  cents
+}
+
+fn from_one_table(bakery: Bakery, openings: [Shelf], is_sparse: Bool) -> List<F64> {
+  claim are_averages(bakery, result, openings)
+
+  var table = Table(bakery, openings, is_sparse)
   positions = openings.map(opening => table.position(opening))
   var cents = List.filled(openings.size, 0.0)
   spec shelves = table.shelves()

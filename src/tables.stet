@@ -1,12 +1,8 @@
-// Chooses between the two kinds of table that can estimate the takings of some opening shelves.
+// Either kind of table that can estimate the takings of some opening shelves.
 import ./bakery { Bakery, Count }
 import ./counter { Shelf }
 import ./reachable { Reachable }
 import ./takings { Takings, is_as_good, is_estimate }
-
-// About this many of a full table's cells can be updated in the time that it takes to look up one
-// shelf that a customer leaves.
-const cells_per_lookup = 50.0
 
 pub type Table = full(Takings) | sparse(Reachable)
 
@@ -32,20 +28,10 @@ pub spec fn Table.shelves(self) -> [Shelf] {
   }
 }
 
-pub fn Table.new(bakery: Bakery, openings: [Shelf]) -> Table {
+pub fn Table.new(bakery: Bakery, openings: [Shelf], is_sparse: Bool) -> Table {
   claim result.bakery() == bakery, result.customers() == 0
 
-  if is_sparse_quicker(bakery, openings) {
-    :sparse(Reachable(bakery, openings))
-  } else {
-    :full(Takings(bakery, openings))
-  }
-}
-
-fn is_sparse_quicker(bakery: Bakery, openings: [Shelf]) -> Bool {
-  lookups = reachable.size_for(bakery, openings) * F64(bakery.preferences.size)
-  updates = takings.size_for(bakery, openings) * F64(bakery.largest_crowd())
-  reachable.suits(bakery) and lookups * cells_per_lookup < updates
+  if is_sparse { :sparse(Reachable(bakery, openings)) } else { :full(Takings(bakery, openings)) }
 }
 
 pub fn Table.position(self, opening: Shelf) -> Size {

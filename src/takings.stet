@@ -178,7 +178,7 @@ pub fn size_for(bakery: Bakery, openings: [Shelf]) -> F64 {
 }
 
 // Returns the most of each product that could be sold from any of these shelves.
-fn most_sales_of(bakery: Bakery, openings: [Shelf]) -> Shelf {
+pub fn most_sales_of(bakery: Bakery, openings: [Shelf]) -> Shelf {
   var most: Shelf = [0; max_products]
   for opening in openings {
     for id, stock in opening { most[id] = max(most[id], stock) }

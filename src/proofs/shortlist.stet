@@ -22,6 +22,12 @@ spec fn is_average(bakery: Bakery, cents: F64, shelf: Shelf, longest: Int) -> Bo
   is_near(cents, scale_of(bakery), average_target(bakery, shelf, longest))
 }
 
+spec fn are_averages(bakery: Bakery, cents: [F64], openings: [Shelf]) -> Bool {
+  cents.size == openings.size and every at, opening in openings {
+    is_average(bakery, cents[at], opening, bakery.largest_crowd())
+  }
+}
+
 proof fn starts_at_zero(bakery: Bakery) {
   claim every shelf: Shelf { is_average(bakery, 0.0, shelf, 0) } by {
     grains.zero_is_near(scale_of(bakery), average_target(bakery, shelf, 0))
