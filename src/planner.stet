@@ -6,6 +6,7 @@ import ./forecast { Forecast }
 import ./mixes { Mix }
 import ./ranking { is_no_worse, profit_of }
 import ./shortlist
+import ./swaps
 import ./tray_limits
 
 part proofs/planner
@@ -49,7 +50,8 @@ pub fn recommend(bakery: Bakery, with_turnout: Bool = false) -> Forecast {
   limits = tray_limits.most_worth_baking(bakery)
   candidates = mixes.candidates(bakery, limits)
   contenders = shortlist.contenders(bakery, candidates)
-  best = best_contender(bakery, contenders, with_turnout)
+  best = best_contender(bakery, swaps.distinct(bakery, contenders), with_turnout)
+  prove every mix in contenders { is_no_worse(bakery, best.mix, mix) }
   prove every mix in candidates { is_no_worse(bakery, best.mix, mix) }
   prove every rival: Mix {
     if mixes.is_allowed(bakery, rival) { is_no_worse(bakery, best.mix, rival) }

@@ -18,7 +18,7 @@ pub proof fn takings_by_outcome(bakery: Bakery, shelf: Shelf, outcomes: [Outcome
   takings_by_leader(preferences, bakery, shelf, behind)
 }
 
-proof fn takings_by_leader(leaders: [Preference], bakery: Bakery, shelf: Shelf, behind: Count) {
+pub proof fn takings_by_leader(leaders: [Preference], bakery: Bakery, shelf: Shelf, behind: Count) {
   claim takings_led_by(leaders, bakery, shelf, behind)
     == leaders.sum(each => each.odds * paid(bakery, basket_of(each, shelf))) * all_sequences(
       bakery, behind,
@@ -243,7 +243,7 @@ proof fn profit_from_the_rest(bakery: Bakery, mix: Mix, id: ProductId) {
   }
 }
 
-spec fn ordered_less_cost(bakery: Bakery, mix: Mix, id: ProductId) -> Int {
+pub spec fn ordered_less_cost(bakery: Bakery, mix: Mix, id: ProductId) -> Int {
   product = bakery.products.get(id) else return 0
   product.standing_order * product.price.units - mix[id] * product.tray_cost.units
 }
