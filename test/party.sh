@@ -67,3 +67,8 @@ Everyone  6.00    3.53      2.04   0.10     0.33
 END
 sed 's/"customers": 12/"customers": 6/' 24.json | timeout 10 "$PROGRAM" --customers > out
 diff expected out
+
+# With trays of 24, the mixes reach 20 million shelves between them, so they're taken in batches.
+sed 's/"tray_size": 25/"tray_size": 24/' boxes.json | timeout 60 "$PROGRAM" > out
+test "$(awk 'NR >= 4 && NR <= 7 { printf "%s ", $2 }' out)" = "4 7 0 10 "
+grep -qxF "Expected profit: 397.99" out
