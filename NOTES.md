@@ -7,8 +7,8 @@ None.
 1. My standing orders are always baked, and never sold to someone at the counter.
 2. For every product, expected sales and leftovers add up exactly to what I baked.
 3. The mix is whole trays, and fits my oven.
-4. No other mix that fits my oven and keeps within each `max_trays` would earn me more, on average.
-5. The figures are exact: they count every sequence of customers, by its odds.
+4. No other mix that fits my oven and keeps within each `max_trays` would earn me more, on average, or would win the tie.
+5. The figures are exact: they count every sequence of customers, by its odds, however the answer is sped up.
 6. A customer takes all they can of their favorite, up to their quantity, and turns to their second choice only for what's missing.
 7. Everyone is counted once: before rounding, Served, Switched, Short and Nothing add up exactly to Came, and Everyone's Came is the average crowd.
 8. I'm never told to bake more trays of a product than its `max_trays`.

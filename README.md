@@ -52,6 +52,9 @@ in their list, so 1 and 3 mean the same as 25 and 75. Crowds count people. Someo
 rolls or else 1 broa takes 3 rolls and a broa if 3 rolls are left, and just the rolls if 4 are left.
 Leftovers are worth nothing. [NOTES.md](NOTES.md) has the smaller rules.
 
+You can list a preference many times, such as once for each till receipt. Its odds are added up as
+the file is read, so that takes about the time and memory of listing it once.
+
 If you only have cheese for one tray, give the cheese bread `"max_trays": 1`. You get the best mix
 within your limits, which may use the freed space for something else, or bake fewer trays than you
 could. The limit includes the trays for the standing order. With 0, the product keeps its rows, and
@@ -59,27 +62,47 @@ those who come for it find none, so some take their second choice.
 
 ## How it works
 1. It lists the mixes that fit and keep within each `max_trays`, without trays that could never pay (src/tray_limits.stet, src/mixes.stet).
-2. It estimates their profits in floats, and drops those that lose by more than rounding could explain (src/shortlist.stet). It skips this if so few customers come that it would be slower than step 4.
-3. If more than four are left, it forecasts the four most promising, and drops those that couldn't match the best of these even if each product had the counter to itself (src/ceilings.stet, src/planner.stet).
+2. It estimates their profits in floats, and drops those that lose by more than rounding could explain (src/shortlist.stet). That takes a table of every shelf (src/takings.stet), or of just those that bulk buyers could reach (src/reachable.stet), whichever looks better (src/layouts.stet).
+3. Of mixes that tie because some products only differ in name, it keeps the one that wins the tie (src/swaps.stet). If more than four are left, it forecasts the four most promising, and drops those that couldn't match the best of these even if each product had the counter to itself (src/ceilings.stet, src/planner.stet).
 4. For each that's left, it follows the shelf through every sequence of customers, merging equal shelves, in integers of any size (src/shelves.stet, src/forecast.stet). The same walk counts the customers (src/customers.stet). The best of these is printed.
 
-Time grows steeply with the number of items that are wanted. With four products, a roomy oven and one
-item each, mornings of up to 120, 200 and 300 customers took 0.5 s, 6 s and 37 s, and 400 take
-minutes and over a gigabyte. Each near tie that step 3 can't settle takes about that long again.
+Steps 2 and 4 take groups of products separately if no second choice links them, such as two rolls
+and two sonhos (src/aisles.stet). That makes them far quicker.
 
-With about 60 people who want about 200 items, examples/by_the_bag.json took 2 s on four cores. The
-slowest such mornings that we tried spread those items evenly over the products, and took 13 to 43 s
-and up to 1.8 GB. Large second quantities in a roomy oven take longer and more memory, since more
-trays might then pay.
+## How long it takes
+Time grows steeply with the number of items that are wanted. These mornings have four products and a
+roomy oven, and ran on four cores.
+
+| Morning | Time | Memory |
+|-|-|-|
+| Up to 120 customers who take one item each | 0.5 s | 25 MB |
+| 200 of them | 7 s | 200 MB |
+| 300 of them | 50 s | 1 GB |
+| by_the_bag.json with 50 to 70 people, who want about 200 items, as 8 preferences or as 2,000 receipts | 1 to 2 s | 70 MB |
+| 60 people and about 200 items, in two pairs of flavors at one price, or with just one such pair | under 1 s | 25 MB |
+| 60 people and about 200 items, spread evenly over products that are all linked by second choices. These are the slowest of that size that we tried | 30 to 45 s | 1.6 GB |
+| 12 party orders of 25 or 50, even if one kind is 24 | 0.1 s | 20 MB |
+| 30 party orders of 25 or 50 | 0.2 s | 30 MB |
+| 12 party orders of 25 or 50, from trays of 24 | 3 s | 120 MB |
+| The same, from trays of 12 | 30 s | 170 MB |
+| 12 party orders in eight unrelated sizes from 19 to 49 | 40 s | 270 MB |
+
+These are still too slow or too large. Nothing refuses them, and nothing is printed while you wait.
+If memory runs out, the program stops with exit code 102 and no plan.
+- **400 customers,** or well over 200 items spread evenly, take minutes and gigabytes.
+- **More party orders in unrelated sizes.** With those eight sizes, 16 customers hadn't finished after two minutes. With 24 kinds of order from 20 to 50, 12 customers had taken 8 GB after a minute. Rounding the orders to whole boxes makes such a morning quick.
+- **Many orders of 50 among single items.** One morning of 22 customers and about 500 items had taken 14 GB after 100 s.
+- **Large second quantities in a roomy oven,** since more trays might then pay. With all of them at 50, the by-the-bag morning above had taken 4 GB after a minute.
+- **Trays of one item in a roomy oven,** which make a hundred million mixes. The two pairs of flavors then took 35 s and 11 GB.
+- **Free trays,** as follows. Each near tie that step 3 can't settle needs a forecast of its own.
 
 Give every tray its real cost. If trays are free and the oven is roomy, a spare one changes the
 profit by almost nothing, and very many mixes nearly tie. With all four costs at 0, the 120-customer
-morning hadn't finished after four minutes. With costs of 0.01, it took 3 s.
+morning hadn't finished after a minute. With costs of 0.01, it took 3 s.
 
 ## What's proved and what's tested
 The proofs are about the answer, if there is one. They don't say that a run finishes, how long it
-takes, or that it fits in memory. A dozen customers who each buy 25 or 50 items can run it out of
-memory, as [REVIEWS.md](REVIEWS.md) shows.
+takes, or that it fits in memory.
 
 Proved of the recommendation, for any bakery once its file has been read:
 - The mix is whole trays, fits the oven, covers the standing orders, and keeps within each `max_trays`. The bakery is refused only if no mix could do all that.
@@ -89,6 +112,9 @@ Proved of the recommendation, for any bakery once its file has been read:
 - Expected sales, leftovers and profit, and each chance of selling out, are exactly what following every sequence of customers would give.
 - For every product, expected sales and leftovers add up exactly to the amount baked.
 - With `--customers`, Served, Switched, Short and Nothing are exact in the same way, and add up to Came before rounding. Everyone has their totals. Everyone's Came is the average crowd, and a product's is its share of that by the odds.
+
+Proved of reading the file:
+- When repeated preferences are added up, each kind of customer keeps exactly its share of the odds.
 
 Proved of the printed figures:
 - A product's row has its own name, trays, items baked and standing order.
@@ -102,7 +128,9 @@ the room made for it, and that no customer has more outcomes than step 2's round
 check failed, the program would stop with no report.
 
 Only tested:
-- Reading the file, including each `max_trays`, the values of fields that are left out, and matching names to products.
+- Reading the file, including each `max_trays`, the values of fields that are left out, matching names to products, and dropping the white space around them.
+- That splitting a preference's odds over several entries leaves the whole report the same.
+- Which table step 2 chooses, and that the shortcuts save any time.
 - Which reason is given when the standing orders can't be baked, and its figures.
-- The rest of the report: its layout and headings, the first line, the profit line, the "Sells out" column, which row of `--customers` gets whose figures, and the fractions of `--exact`. On small generated bakeries, the whole report is compared with that of a model that plays every sequence for every mix.
-- That a run finishes. test/best_mix.stet gives the built program a minute for each of 26 mornings with up to 120 customers, 8 where up to 320 customers buy all that a small oven bakes, 13 where up to 70 take several items each, and 12 of those kinds with `max_trays`. It checks the mix and its profit against a separate calculation, in floats. slow/busy_is_best.sh, which the gate skips, does the same for a roomy oven. The gate also skips slow/even_bags.sh, which gives a minute to the 43 s morning above.
+- The rest of the report: its layout and headings, the first line, the profit line, the "Sells out" column, which row of `--customers` gets whose figures, that no number has a separator, and the fractions of `--exact`. On small generated bakeries, the whole report is compared with that of a model that plays every sequence for every mix.
+- That a run finishes. test/best_mix.stet gives the built program a minute for each of 26 mornings with up to 120 customers, 8 where up to 320 customers buy all that a small oven bakes, 13 where up to 70 take several items each, 12 of those kinds with `max_trays`, 8 with flavors at one price and 12 of party orders. It checks the mix and its profit against a separate calculation, in floats, which for the flavors only bakes the one that wins the tie. Other scripts in test/ time a dozen party orders, two pairs of flavors and 20,000 receipts. slow/busy_is_best.sh, which the gate skips, does the same for a roomy oven. The gate also skips slow/even_bags.sh and slow/four_flavors.sh, which give a minute each to two of the evenly spread mornings.
