@@ -82,7 +82,7 @@ roomy oven, and ran on four cores.
 | 60 people and about 200 items, in two pairs of flavors at one price, or with just one such pair | under 1 s | 25 MB |
 | 60 people and about 200 items, spread evenly over products that are all linked by second choices. These are the slowest of that size that we tried | 30 to 45 s | 1.6 GB |
 | 12 party orders of 25 or 50, even if one kind is 24 | 0.1 s | 20 MB |
-| 30 party orders of 25 or 50 | 0.2 s | 30 MB |
+| 30 party orders of 25 or 50, who buy nearly all that 40 trays hold | 0.2 s | 30 MB |
 | 12 party orders of 25 or 50, from trays of 24 | 3 s | 120 MB |
 | The same, from trays of 12 | 30 s | 170 MB |
 | 12 party orders in eight unrelated sizes from 19 to 49 | 40 s | 270 MB |

@@ -85,6 +85,8 @@ fn follow(edit met: Set<Shelf>, edit leaves: List<u32>, preference: Preference, 
 
   for at in leaves.size..end {
     invariant leaves.size == at, end <= met.size
+
+    // New shelves go at the end, so every position that's been listed stays right.
     invariant (old met).keys().is_prefix_of(met.keys()), are_left(preference, met.keys(), leaves)
 
     shelf = met.key_at(at)

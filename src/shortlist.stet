@@ -82,7 +82,6 @@ fn profit_bounds(bakery: Bakery, candidates: [Mix]) -> List<Bounds> {
   // An empty shelf takes nothing, since it takes as much as two of them.
   proof aisles.crowds_add_up(bakery, aisle_of, 0, [0; 4], bakery.largest_crowd())
   for aisle in 0..aisles.count(aisle_of) {
-    invariant bounds.size == candidates.size
     invariant every at, mix in candidates {
       bounds[at].hold(bakery, profit_up_to(bakery, mix, aisle_of, aisle))
     }

@@ -27,13 +27,6 @@ pub proof fn ignores_other_aisles(
 
   if customers > 0 {
     leaders_ignore_other_aisles(preferences, preferences, aisles, shelf, customers - 1, measure)
-  } else if measure is :next_joins(group) {
-    prove every each in preferences {
-      counter.joins(each, among(shelf, aisles, aisle, aisle + 1), group)
-        == counter.joins(each, shelf, group)
-    } by {
-      shops_one_aisle(each, shelf, aisles, aisle, aisle + 1)
-    }
   }
 }
 
@@ -132,12 +125,6 @@ proof fn leaders_add_up(
       aisles,
       aisle,
       kept => worth.paid(bakery, counter.basket_of(leader, kept)),
-    )
-    prove adds_aisle(
-      shelf,
-      aisles,
-      aisle,
-      kept => worth.takings(bakery, after_visit(leader, kept), behind),
     )
   }
 }

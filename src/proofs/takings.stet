@@ -140,7 +140,6 @@ proof fn outcomes_are_measurable(bakery: Bakery, shelf: Shelf, outcomes: [Outcom
   require are_outcomes(bakery.preferences, shelf, outcomes)
   claim are_measurable(bakery, outcomes)
 
-  worth.odds_add_up(bakery.preferences, shelf, outcomes)
   prove every preference in bakery.preferences {
     0 <= worth.paid(bakery, counter.basket_of(preference, shelf)) <= bakery.highest_bill_cents()
   } by {
@@ -333,13 +332,6 @@ pub proof fn one_more_customer(
   outcomes_are_measurable(bakery, shelf, outcomes)
   shares_are_near(bakery, customers, shelf, outcomes, rest, outcomes.size)
   target_is_takings(bakery, customers, shelf, outcomes)
-  grains.stays_near(
-    with_rest(bakery, outcomes, rest, outcomes.size),
-    scale_of(bakery),
-    partial_target(bakery, shelf, outcomes, outcomes.size, customers),
-    1,
-    target_of(bakery, shelf, customers + 1),
-  )
 }
 
 // What `update_shelves` has added up for one shelf after the first few steps.
