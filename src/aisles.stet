@@ -2,7 +2,6 @@
 //
 // What sells in one aisle doesn't depend on what's in the others, so each can be followed on its
 // own. Two aisles of 2,500 shelves each are far less work than their six million combinations.
-import arrays
 import ./bakery { Bakery, Preference, ProductId, max_products }
 import ./counter { Shelf }
 import ./sequences { Measure, after_visit, led_by, over_sequences }
@@ -30,10 +29,22 @@ pub fn of(bakery: Bakery) -> Aisles {
 
     second = each.second_choice else continue
     (a, b) = (firsts[each.favorite], firsts[second])
-    firsts = arrays.map(firsts, first => if first == max(a, b) { min(a, b) } else { first })
+    for edit first in firsts {
+      if first == max(a, b) { first = min(a, b) }
+    }
   }
 
-  arrays.map(firsts, first => ProductId(Set.of(firsts.filter(other => other < first)).size))
+  [
+    rank(firsts, firsts[0]),
+    rank(firsts, firsts[1]),
+    rank(firsts, firsts[2]),
+    rank(firsts, firsts[3]),
+  ]
+}
+
+// Returns how many aisles have an earlier first product than this.
+fn rank(firsts: Aisles, first: ProductId) -> ProductId {
+  Int(first > 0) + Int(first > 1 and firsts[1] == 1) + Int(first > 2 and firsts[2] == 2)
 }
 
 pub fn count(aisles: Aisles) -> Int {

@@ -1,4 +1,3 @@
-import arrays
 import ./model
 import ./planner
 import ./samples { Sketch, party }
@@ -32,7 +31,7 @@ test "when two products are alike, the recommendation is still the model's" (
   twin = 1 + other % (shop.products.size - 1)
   shop.products[twin] = copy shop.products[0]
   shop.products[twin].max_trays = if spare_trays[twin] is none { 9 } else { 3 }
-  shop.oven_space = model.space(shop, arrays.map(mixes.smallest(shop), trays => Int(trays))) + 3
+  shop.oven_space = mixes.space_used(shop, mixes.smallest(shop)) + 3
 
   var swap: [ProductId; 4] = [0, 1, 2, 3]
   swap.swap(0, twin)
