@@ -113,3 +113,23 @@ test "a mistaken max_trays exits with 2, and names the product and the field" wi
       == CommandResult { exit_code: 2, stderr: "trays: products[2].max_trays: is null\n" }
   })
 }
+
+test "a misspelled max_trays is a mistake, and isn't taken for no limit" with scenarios {
+  file = """
+    \{
+      "oven_space": 3,
+      "products": [
+        \{"name": "roll", "tray_size": 4, "tray_cost": 2, "price": 1},
+        \{"name": "broa", "tray_size": 2, "tray_cost": 3, "price": 5},
+        \{"name": "sonho", "tray_size": 3, "tray_cost": 6, "price": 4, "max_tray": 1}
+      ],
+      "crowds": [\{"customers": 3, "odds": 1}],
+      "preferences": [\{"favorite": "roll", "second_choice": "broa", "odds": 1}]
+    }
+    """
+  reason = "products[2].max_tray: line 6: max_tray isn't allowed here. Did you mean max_trays?"
+  with_tool(() => {
+    expect run_command("", input: file)
+      == CommandResult { exit_code: 2, stderr: "trays: {reason}\n" }
+  })
+}
