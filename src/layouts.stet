@@ -1,8 +1,8 @@
 // Chooses the tables for some opening shelves. It only affects time and memory, never an answer.
 import ./bakery { Bakery }
 import ./counter { Shelf }
-import ./reachable
-import ./takings
+import ./sparse_table
+import ./full_table
 
 // These are measured times, where updating one cell of a full table for one customer takes 1.
 const full_setup = 12.0
@@ -30,9 +30,9 @@ pub fn choose(bakery: Bakery, openings: [Shelf]) -> Layout {
   claim result.covers(openings.size)
 
   full = Layout { is_sparse: false, cuts: [0, openings.size] }
-  if not reachable.suits(bakery) { return full }
+  if not sparse_table.suits(bakery) { return full }
 
-  cells = takings.size_for(bakery, openings)
+  cells = full_table.size_for(bakery, openings)
   crowd = F64(bakery.largest_crowd())
   var time_limit = cells * (full_setup + crowd)
 
@@ -42,7 +42,7 @@ pub fn choose(bakery: Bakery, openings: [Shelf]) -> Layout {
 
   // Batches only add shelves, so most mornings needn't try them.
   most_per_core = time_limit / (sparse_setup + sparse_update * crowd)
-  if reachable.size_for(bakery, openings) >= most_per_core * F64(cores) { return full }
+  if sparse_table.size_for(bakery, openings) >= most_per_core * F64(cores) { return full }
 
   var cuts: List<Size> = [0]
   shelves = add_batches(edit cuts, bakery, openings, 0)
@@ -56,7 +56,10 @@ pub fn choose(bakery: Bakery, openings: [Shelf]) -> Layout {
 // table for all would be huge and save little. But halving is no use once the fullest opening could
 // reach a good part of the table alone.
 fn batch_limit(bakery: Bakery, openings: [Shelf]) -> F64 {
-  max(small_batch, 4.0 * reachable.size_for(bakery, [takings.most_sales_of(bakery, openings)]))
+  max(
+    small_batch,
+    4.0 * sparse_table.size_for(bakery, [full_table.most_sales_of(bakery, openings)]),
+  )
 }
 
 // Adds a cut after each batch of these openings, and returns how many shelves their tables have.
@@ -64,7 +67,7 @@ fn add_batches(edit cuts: List<Size>, bakery: Bakery, openings: [Shelf], start: 
   claim (old cuts).is_prefix_of(cuts), cuts.size > (old cuts).size
   claim cuts[cuts.size - 1] == start + openings.size
 
-  shelves = reachable.size_for(bakery, openings)
+  shelves = sparse_table.size_for(bakery, openings)
   if openings.size <= 1 or shelves <= batch_limit(bakery, openings) {
     cuts.push(start + openings.size)
     return shelves

@@ -18,8 +18,8 @@ test "whole boxes share one table, and odd quantities get many small ones" {
 
   for at, quantity in [23, 47, 29, 43, 19, 49, 31, 41] { shop.preferences[at].quantity = quantity }
   layout = choose(shop, openings)
-  expect layout.is_sparse and reachable.size_for(shop, openings) > 1e8
+  expect layout.is_sparse and sparse_table.size_for(shop, openings) > 1e8
   for at in 1..layout.cuts.size {
-    expect reachable.size_for(shop, openings[layout.cuts[at - 1]..layout.cuts[at]]) < 1e6
+    expect sparse_table.size_for(shop, openings[layout.cuts[at - 1]..layout.cuts[at]]) < 1e6
   }
 }

@@ -1,10 +1,10 @@
 // Either kind of table that can estimate the takings of some opening shelves.
 import ./bakery { Bakery, Count }
 import ./counter { Shelf }
-import ./reachable { Reachable }
-import ./takings { Takings, is_as_good, is_estimate }
+import ./sparse_table { SparseTable }
+import ./full_table { FullTable, is_as_good, is_estimate }
 
-pub type Table = full(Takings) | sparse(Reachable)
+pub type Table = full(FullTable) | sparse(SparseTable)
 
 pub spec fn Table.bakery(self) -> Bakery {
   match self {
@@ -31,7 +31,11 @@ pub spec fn Table.shelves(self) -> [Shelf] {
 pub fn Table.new(bakery: Bakery, openings: [Shelf], is_sparse: Bool) -> Table {
   claim result.bakery() == bakery, result.customers() == 0
 
-  if is_sparse { :sparse(Reachable(bakery, openings)) } else { :full(Takings(bakery, openings)) }
+  if is_sparse {
+    :sparse(SparseTable(bakery, openings))
+  } else {
+    :full(FullTable(bakery, openings))
+  }
 }
 
 pub fn Table.position(self, opening: Shelf) -> Size {

@@ -1,5 +1,5 @@
-// What a shelf is worth at the counter, exactly. It's what the floats in takings.stet estimate, and
-// the lemmas tie it to the profit that a forecast would find. Nothing here runs.
+// What a shelf is worth at the counter, exactly. It's what the full and the sparse table estimate
+// in floats, and the lemmas tie it to the profit that a forecast would find. Nothing here runs.
 import big { power }
 import ./bakery { Bakery, Count, Crowd, Preference, ProductId, max_products }
 import ./counter { Basket, Outcome, Shelf, basket_of, look_alike, without }

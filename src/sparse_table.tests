@@ -19,7 +19,7 @@ test "every mix's takings are the model's, for each crowd on the way to the larg
     (preference.quantity, preference.second_quantity) = (quantities[at], quantities[3 + at])
   }
 
-  var table = Reachable(shop, all_openings(shop))
+  var table = SparseTable(shop, all_openings(shop))
   for customers in 1..=4 {
     table.add_customer()
     shorter = Bakery { ..shop, crowds: [Crowd { customers, odds: 1 }] }
@@ -35,7 +35,7 @@ test "with no second choices, the size is known exactly" (sketch: Sketch) {
   var shop = sketch.build()
   for edit preference in shop.preferences { preference.second_choice = none }
   opening = within_reach_of(shop, all_openings(shop).last() else panic("there's a mix"))
-  expect size_for(shop, [opening]) == F64(Reachable(shop, [opening]).met.size)
+  expect size_for(shop, [opening]) == F64(SparseTable(shop, [opening]).met.size)
 }
 
 fn within_reach_of(shop: Bakery, shelf: Shelf) -> Shelf {

@@ -1,4 +1,4 @@
-part of reachable
+part of sparse_table
 
 spec fn outcomes_at(preferences: [Preference], shelf: Shelf) -> [Outcome] {
   preferences.map(each => Outcome { basket: basket_of(each, shelf), odds: each.odds })
@@ -31,7 +31,7 @@ spec fn is_linked(bakery: Bakery, shelves: [Shelf], kinds: [Kind], pays: [F64]) 
     and are_kinds(bakery, shelves, kinds)
     and pays.size <= shelves.size
     and every at, cents in pays {
-      identical(cents, takings.pays_for(bakery, outcomes_at(bakery.preferences, shelves[at])))
+      identical(cents, full_table.pays_for(bakery, outcomes_at(bakery.preferences, shelves[at])))
     }
 }
 

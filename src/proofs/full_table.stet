@@ -1,4 +1,4 @@
-part of takings
+part of full_table
 
 // ## Where the shelves are kept
 

@@ -1,4 +1,5 @@
-// Estimates the counter's takings in floats, for many opening shelves at once.
+// Estimates the counter's takings for every shelf that the oven could fill, up to the fullest of
+// some opening shelves.
 //
 // It works backward from closing time. With one more customer to come, a shelf is worth what that
 // customer pays, plus the worth of the shelf that they leave.
@@ -11,12 +12,12 @@ import ./mixes { Mix }
 import ./sequences { all_odds }
 import ./worth { all_sequences }
 
-part proofs/takings
+part proofs/full_table
 
 // How many cells further down to fetch from memory, which saves a third of a large table's time.
 const read_ahead = 512
 
-pub type Takings {
+pub type FullTable {
   cents: List<F64>,         // by shelf, a row at a time
   rows: List<Row>,          // each comes after the rows that a sale turns it into
   spans: Map<Shelf, Span>,  // by the row's first shelf
@@ -97,7 +98,7 @@ pub spec fn is_estimate(bakery: Bakery, cents: F64, shelf: Shelf, customers: Int
 }
 
 // Starts at closing time, when every shelf is worth nothing.
-pub fn Takings.new(bakery: Bakery, openings: [Shelf]) -> Takings {
+pub fn FullTable.new(bakery: Bakery, openings: [Shelf]) -> FullTable {
   claim result.bakery == bakery, result.customers == 0
 
   most_taken = counter.most_taken(bakery.preferences)
@@ -131,7 +132,7 @@ pub fn Takings.new(bakery: Bakery, openings: [Shelf]) -> Takings {
 
   cents = List.filled(size, 0.0)
   prove all_estimated(bakery, cents, shelves, 0, size, 0) by { starts_at_zero(bakery) }
-  Takings {
+  FullTable {
     cents,
     rows,
     spans,
@@ -269,7 +270,7 @@ pub fn bill_of(bakery: Bakery, basket: Basket) -> Int {
 
 // Returns where a candidate's opening shelf is kept. Stock that could never be sold changes no
 // takings, so the table leaves it out.
-pub fn Takings.position(self, opening: Shelf) -> Size {
+pub fn FullTable.position(self, opening: Shelf) -> Size {
   claim result < @shelves.size, is_as_good(@bakery, @shelves[result], opening)
 
   kept = counter.within_reach(opening, @most_taken, @largest_crowd)
@@ -281,14 +282,14 @@ pub spec fn is_as_good(bakery: Bakery, a: Shelf, b: Shelf) -> Bool {
   look_alike(counter.most_taken(bakery.preferences), a, b, bakery.largest_crowd())
 }
 
-pub fn Takings.cents_at(self, position: Size) -> F64 {
+pub fn FullTable.cents_at(self, position: Size) -> F64 {
   claim position < @shelves.size and is_estimate(@bakery, result, @shelves[position], @customers)
 
   @cents[position]
 }
 
 // Going from the fullest shelf down, each one reads only values that are yet to be updated.
-pub fn Takings.add_customer(edit self) {
+pub fn FullTable.add_customer(edit self) {
   proved require @customers < @bakery.largest_crowd()
   claim @customers == old @customers + 1, @bakery == old @bakery, @shelves == old @shelves
 

@@ -1,15 +1,15 @@
-// Estimates the counter's takings as takings.stet does, but only for the shelves that the customers
-// could reach. A dozen who buy by the box reach 15,000 of the four billion in a full table.
+// Estimates the counter's takings for just the shelves that the customers could reach. A dozen who
+// buy by the box reach 15,000 of the four billion in a full table.
 import parallel
 import ./bakery { Bakery, Count, Preference, ProductId, max_products }
 import ./counter { Basket, Outcome, Shelf, basket_of }
 import ./grains
 import ./sequences { after_visit, all_odds }
-import ./takings { is_estimate }
+import ./full_table { is_estimate }
 
-part proofs/reachable
+part proofs/sparse_table
 
-pub type Reachable {
+pub type SparseTable {
   met: Set<Shelf>,    // in the order of how many customers it takes to reach them
   found: List<Size>,  // how many of those each customer could find, for those yet to be added
   kinds: List<Kind>,  // by preference
@@ -30,14 +30,14 @@ pub type Reachable {
 // A kind of customer. By shelf, `leaves` has the position of the one that they make of it.
 data Kind { chance: F64, leaves: List<u32> }
 
-pub spec fn Reachable.shelves(self) -> [Shelf] { @met.keys() }
+pub spec fn SparseTable.shelves(self) -> [Shelf] { @met.keys() }
 
 // Each preference is an outcome of its own here, and the rounding only allows for so many. More
 // kinds than that, with such small quantities, would reach nearly every shelf anyway.
-pub fn suits(bakery: Bakery) -> Bool { bakery.preferences.size <= takings.most_outcomes(bakery) }
+pub fn suits(bakery: Bakery) -> Bool { bakery.preferences.size <= full_table.most_outcomes(bakery) }
 
 // Starts at closing time, when every shelf is worth nothing.
-pub fn Reachable.new(bakery: Bakery, openings: [Shelf]) -> Reachable {
+pub fn SparseTable.new(bakery: Bakery, openings: [Shelf]) -> SparseTable {
   require suits(bakery)
   claim result.bakery == bakery, result.customers == 0
 
@@ -64,8 +64,8 @@ pub fn Reachable.new(bakery: Bakery, openings: [Shelf]) -> Reachable {
   }
 
   pays = parallel.filled_by(kinds[0].leaves.size, at => payment(bakery, kinds, met.key_at(at)))
-  proof takings.starts_at_zero(bakery)
-  Reachable {
+  proof full_table.starts_at_zero(bakery)
+  SparseTable {
     cents: List.filled(met.size, 0.0),
     met,
     found,
@@ -99,30 +99,30 @@ fn follow(edit met: Set<Shelf>, edit leaves: List<u32>, preference: Preference, 
 
 fn payment(bakery: Bakery, kinds: [Kind], shelf: Shelf) -> F64 {
   proved require are_chances(bakery, kinds)
-  claim identical(result, takings.pays_for(bakery, outcomes_at(bakery.preferences, shelf)))
+  claim identical(result, full_table.pays_for(bakery, outcomes_at(bakery.preferences, shelf)))
 
   var cents = 0.0
   for at, preference in bakery.preferences {
     invariant identical(
       cents,
-      takings.pays_for(bakery, outcomes_at(bakery.preferences, shelf)[..at]),
+      full_table.pays_for(bakery, outcomes_at(bakery.preferences, shelf)[..at]),
     )
 
-    cents += kinds[at].chance * F64(takings.bill_of(bakery, basket_of(preference, shelf)))
+    cents += kinds[at].chance * F64(full_table.bill_of(bakery, basket_of(preference, shelf)))
   }
 
   cents
 }
 
 // Returns where one of the openings is kept.
-pub fn Reachable.position(self, opening: Shelf) -> Size {
-  claim result < @shelves().size, takings.is_as_good(@bakery, @shelves()[result], opening)
+pub fn SparseTable.position(self, opening: Shelf) -> Size {
+  claim result < @shelves().size, full_table.is_as_good(@bakery, @shelves()[result], opening)
 
   kept = counter.within_reach(opening, @most_taken, @largest_crowd)
   @met.position(kept) else panic("every opening is listed")
 }
 
-pub fn Reachable.cents_at(self, position: Size) -> F64 {
+pub fn SparseTable.cents_at(self, position: Size) -> F64 {
   claim position < @shelves().size
     and is_estimate(@bakery, result, @shelves()[position], @customers)
 
@@ -130,7 +130,7 @@ pub fn Reachable.cents_at(self, position: Size) -> F64 {
 }
 
 // The earlier a customer comes, the fewer shelves they could find, so the estimates get fewer too.
-pub fn Reachable.add_customer(edit self) {
+pub fn SparseTable.add_customer(edit self) {
   proved require @customers < @bakery.largest_crowd()
   claim @customers == old @customers + 1, @bakery == old @bakery, @shelves() == (old self).shelves()
 
@@ -141,7 +141,7 @@ pub fn Reachable.add_customer(edit self) {
   @customers = proof_only(@customers + 1)
 }
 
-fn Reachable.with_one_more(self, at: Size) -> F64 {
+fn SparseTable.with_one_more(self, at: Size) -> F64 {
   proved require @customers < @bakery.largest_crowd()
   claim at < @shelves().size and is_estimate(@bakery, result, @shelves()[at], @customers + 1)
 
@@ -149,7 +149,7 @@ fn Reachable.with_one_more(self, at: Size) -> F64 {
   spec outcomes = outcomes_at(@bakery.preferences, @shelves()[at])
   spec rest = @kinds.map(kind => rest_of(@cents, kind, at))
   for done, kind in @kinds {
-    invariant identical(cents, takings.with_rest(@bakery, outcomes, rest, done))
+    invariant identical(cents, full_table.with_rest(@bakery, outcomes, rest, done))
     invariant every each in @kinds[..done] {
       at < each.leaves.size and each.leaves[at] < @cents.size
     }
@@ -157,7 +157,7 @@ fn Reachable.with_one_more(self, at: Size) -> F64 {
     cents += kind.chance * @cents[kind.leaves[at]]
   }
 
-  proof takings.one_more_customer(@bakery, @customers, @shelves()[at], outcomes, rest)
+  proof full_table.one_more_customer(@bakery, @customers, @shelves()[at], outcomes, rest)
   cents
 }
 

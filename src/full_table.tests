@@ -6,7 +6,7 @@ import ./samples { Sketch }
 fn expect_model_takings(shop: Bakery) {
   customers = shop.largest_crowd()
   candidates = mixes.candidates(shop, samples.no_limits)
-  var table = Takings(shop, candidates.map(mix => mixes.opening_shelf(shop, mix)))
+  var table = FullTable(shop, candidates.map(mix => mixes.opening_shelf(shop, mix)))
   for _ in 0..customers { table.add_customer() }
 
   for mix in candidates {
