@@ -1,16 +1,15 @@
 // Estimates the counter's takings for every shelf that the oven could fill, up to the fullest of
 // some opening shelves.
-//
-// It works backward from closing time. With one more customer to come, a shelf is worth what that
-// customer pays, plus the worth of the shelf that they leave.
 import ./bakery { Bakery, Count, ProductId, max_products }
 import ./counter {
   Basket, Items, Outcome, Shelf, are_outcomes, look_alike, stocked, with_stock, without,
 }
-import ./grains { Scale, Target, chance_of, is_near }
+import ./estimates {
+  bill_of, chance_to, is_as_good, is_estimate, most_outcomes, most_sales_of, pays_for,
+}
 import ./mixes { Mix }
 import ./sequences { all_odds }
-import ./worth { all_sequences }
+import ./worth
 
 part proofs/full_table
 
@@ -58,45 +57,6 @@ data Habits {
 data Visit { cents: F64, steps: List<Step>, outcomes: ProofOnly<List<Outcome>> }
 data Step { chance: F64, first_items: Items, sale: Size }
 
-// Returns the most things that one customer may do at any shelf. A basket of up to q items holds
-// nothing, one product in 4q ways, or two in 3q(q - 1) ways.
-pub fn most_outcomes(bakery: Bakery) -> Int {
-  claim 1 <= result <= 8000
-
-  items = bakery.largest_quantity()
-  min(bakery.preferences.size, 1 + items + 3 * items * items)
-}
-
-// Returns the most slips that one customer adds to an estimate. Each outcome adds two to what they
-// pay and two to the rest, and turning their bill into a float adds one.
-pub fn slips_per_customer(bakery: Bakery) -> Int {
-  claim 5 <= result <= 32_001
-
-  4 * most_outcomes(bakery) + 1
-}
-
-// Returns the finest scale that can measure any morning's takings.
-pub fn scale_of(bakery: Bakery) -> Scale {
-  claim (bakery.largest_crowd() + 1) * bakery.highest_bill_cents() * result <= grains.most_grains
-
-  grains.scale_for(i128(bakery.largest_crowd() + 1) * bakery.highest_bill_cents())
-}
-
-// A shelf's exact takings from this many customers, and the slips that they allow.
-pub spec fn target_of(bakery: Bakery, shelf: Shelf, customers: Int) -> Target {
-  weight = all_sequences(bakery, customers)
-  Target {
-    cents: worth.takings(bakery, shelf, customers),
-    slips: slips_per_customer(bakery) * customers * weight,
-    weight,
-  }
-}
-
-pub spec fn is_estimate(bakery: Bakery, cents: F64, shelf: Shelf, customers: Int) -> Bool {
-  opaque
-  is_near(cents, scale_of(bakery), target_of(bakery, shelf, customers))
-}
-
 // Starts at closing time, when every shelf is worth nothing.
 pub fn FullTable.new(bakery: Bakery, openings: [Shelf]) -> FullTable {
   claim result.bakery == bakery, result.customers == 0
@@ -131,7 +91,7 @@ pub fn FullTable.new(bakery: Bakery, openings: [Shelf]) -> FullTable {
   }
 
   cents = List.filled(size, 0.0)
-  prove all_estimated(bakery, cents, shelves, 0, size, 0) by { starts_at_zero(bakery) }
+  prove all_estimated(bakery, cents, shelves, 0, size, 0) by { estimates.starts_at_zero(bakery) }
   FullTable {
     cents,
     rows,
@@ -176,16 +136,6 @@ pub fn size_for(bakery: Bakery, openings: [Shelf]) -> F64 {
   }
 
   min(in_all, per_mix * F64(openings.size))
-}
-
-// Returns the most of each product that could be sold from any of these shelves.
-pub fn most_sales_of(bakery: Bakery, openings: [Shelf]) -> Shelf {
-  var most: Shelf = [0; max_products]
-  for opening in openings {
-    for id, stock in opening { most[id] = max(most[id], stock) }
-  }
-
-  counter.within_reach(most, counter.most_taken(bakery.preferences), bakery.largest_crowd())
 }
 
 // Lists, in order, the shelves that the oven could fill and that have none of the first product.
@@ -260,14 +210,6 @@ fn visit(bakery: Bakery, shelf: ProofOnly<Shelf>, outcomes: [Outcome], sales: [B
   Visit { cents, steps, outcomes: proof_only(outcomes) }
 }
 
-pub fn bill_of(bakery: Bakery, basket: Basket) -> Int {
-  claim result == worth.paid(bakery, basket)
-
-  var cents = 0
-  for id in 0..max_products { cents += basket[id] * bakery.price_cents(id) }
-  cents
-}
-
 // Returns where a candidate's opening shelf is kept. Stock that could never be sold changes no
 // takings, so the table leaves it out.
 pub fn FullTable.position(self, opening: Shelf) -> Size {
@@ -275,11 +217,6 @@ pub fn FullTable.position(self, opening: Shelf) -> Size {
 
   kept = counter.within_reach(opening, @most_taken, @largest_crowd)
   @spans[with_stock(kept, 0)].start_of(kept[0] + 1) + kept[0]
-}
-
-// The two shelves only differ in stock that no crowd could reach.
-pub spec fn is_as_good(bakery: Bakery, a: Shelf, b: Shelf) -> Bool {
-  look_alike(counter.most_taken(bakery.preferences), a, b, bakery.largest_crowd())
 }
 
 pub fn FullTable.cents_at(self, position: Size) -> F64 {

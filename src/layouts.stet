@@ -1,8 +1,9 @@
 // Chooses the tables for some opening shelves. It only affects time and memory, never an answer.
 import ./bakery { Bakery }
 import ./counter { Shelf }
-import ./sparse_table
+import ./estimates
 import ./full_table
+import ./sparse_table
 
 // These are measured times, where updating one cell of a full table for one customer takes 1.
 const full_setup = 12.0
@@ -56,10 +57,7 @@ pub fn choose(bakery: Bakery, openings: [Shelf]) -> Layout {
 // table for all would be huge and save little. But halving is no use once the fullest opening could
 // reach a good part of the table alone.
 fn batch_limit(bakery: Bakery, openings: [Shelf]) -> F64 {
-  max(
-    small_batch,
-    4.0 * sparse_table.size_for(bakery, [full_table.most_sales_of(bakery, openings)]),
-  )
+  max(small_batch, 4.0 * sparse_table.size_for(bakery, [estimates.most_sales_of(bakery, openings)]))
 }
 
 // Adds a cut after each batch of these openings, and returns how many shelves their tables have.

@@ -6,6 +6,7 @@ import parallel
 import ./aisles { among }
 import ./bakery { Bakery, Count, ProductId }
 import ./counter { Shelf }
+import ./estimates { scale_of }
 import ./forecast { all_mornings }
 import ./grains { Target, chance_of, is_near }
 import ./layouts { Layout }
@@ -13,13 +14,12 @@ import ./mixes { Mix, is_allowed, on_sale }
 import ./ranking { profit_of }
 import ./sequences
 import ./tables { Table }
-import ./full_table { scale_of }
 import ./worth { all_sequences, odds_up_to }
 
 part proofs/shortlist
 
 // Averaging over the crowds may slip twice more for each customer.
-fn slips_per_customer(bakery: Bakery) -> Int { full_table.slips_per_customer(bakery) + 2 }
+fn slips_per_customer(bakery: Bakery) -> Int { estimates.slips_per_customer(bakery) + 2 }
 
 // An exact amount, in grains, lies between these.
 data Bounds { low: i128, high: i128 }
@@ -147,7 +147,7 @@ fn from_one_table(bakery: Bakery, openings: [Shelf], is_sparse: Bool) -> List<F6
   var cents = List.filled(openings.size, 0.0)
   spec shelves = table.shelves()
   prove every at, opening in openings {
-    positions[at] < shelves.size and full_table.is_as_good(bakery, shelves[positions[at]], opening)
+    positions[at] < shelves.size and estimates.is_as_good(bakery, shelves[positions[at]], opening)
   }
 
   proof starts_at_zero(bakery)

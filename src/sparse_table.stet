@@ -3,9 +3,9 @@
 import parallel
 import ./bakery { Bakery, Count, Preference, ProductId, max_products }
 import ./counter { Basket, Outcome, Shelf, basket_of }
+import ./estimates { is_estimate }
 import ./grains
 import ./sequences { after_visit, all_odds }
-import ./full_table { is_estimate }
 
 part proofs/sparse_table
 
@@ -34,7 +34,7 @@ pub spec fn SparseTable.shelves(self) -> [Shelf] { @met.keys() }
 
 // Each preference is an outcome of its own here, and the rounding only allows for so many. More
 // kinds than that, with such small quantities, would reach nearly every shelf anyway.
-pub fn suits(bakery: Bakery) -> Bool { bakery.preferences.size <= full_table.most_outcomes(bakery) }
+pub fn suits(bakery: Bakery) -> Bool { bakery.preferences.size <= estimates.most_outcomes(bakery) }
 
 // Starts at closing time, when every shelf is worth nothing.
 pub fn SparseTable.new(bakery: Bakery, openings: [Shelf]) -> SparseTable {
@@ -64,7 +64,7 @@ pub fn SparseTable.new(bakery: Bakery, openings: [Shelf]) -> SparseTable {
   }
 
   pays = parallel.filled_by(kinds[0].leaves.size, at => payment(bakery, kinds, met.key_at(at)))
-  proof full_table.starts_at_zero(bakery)
+  proof estimates.starts_at_zero(bakery)
   SparseTable {
     cents: List.filled(met.size, 0.0),
     met,
@@ -99,16 +99,16 @@ fn follow(edit met: Set<Shelf>, edit leaves: List<u32>, preference: Preference, 
 
 fn payment(bakery: Bakery, kinds: [Kind], shelf: Shelf) -> F64 {
   proved require are_chances(bakery, kinds)
-  claim identical(result, full_table.pays_for(bakery, outcomes_at(bakery.preferences, shelf)))
+  claim identical(result, estimates.pays_for(bakery, outcomes_at(bakery.preferences, shelf)))
 
   var cents = 0.0
   for at, preference in bakery.preferences {
     invariant identical(
       cents,
-      full_table.pays_for(bakery, outcomes_at(bakery.preferences, shelf)[..at]),
+      estimates.pays_for(bakery, outcomes_at(bakery.preferences, shelf)[..at]),
     )
 
-    cents += kinds[at].chance * F64(full_table.bill_of(bakery, basket_of(preference, shelf)))
+    cents += kinds[at].chance * F64(estimates.bill_of(bakery, basket_of(preference, shelf)))
   }
 
   cents
@@ -116,7 +116,7 @@ fn payment(bakery: Bakery, kinds: [Kind], shelf: Shelf) -> F64 {
 
 // Returns where one of the openings is kept.
 pub fn SparseTable.position(self, opening: Shelf) -> Size {
-  claim result < @shelves().size, full_table.is_as_good(@bakery, @shelves()[result], opening)
+  claim result < @shelves().size, estimates.is_as_good(@bakery, @shelves()[result], opening)
 
   kept = counter.within_reach(opening, @most_taken, @largest_crowd)
   @met.position(kept) else panic("every opening is listed")
@@ -149,7 +149,7 @@ fn SparseTable.with_one_more(self, at: Size) -> F64 {
   spec outcomes = outcomes_at(@bakery.preferences, @shelves()[at])
   spec rest = @kinds.map(kind => rest_of(@cents, kind, at))
   for done, kind in @kinds {
-    invariant identical(cents, full_table.with_rest(@bakery, outcomes, rest, done))
+    invariant identical(cents, estimates.with_rest(@bakery, outcomes, rest, done))
     invariant every each in @kinds[..done] {
       at < each.leaves.size and each.leaves[at] < @cents.size
     }
@@ -157,7 +157,7 @@ fn SparseTable.with_one_more(self, at: Size) -> F64 {
     cents += kind.chance * @cents[kind.leaves[at]]
   }
 
-  proof full_table.one_more_customer(@bakery, @customers, @shelves()[at], outcomes, rest)
+  proof estimates.one_more_customer(@bakery, @customers, @shelves()[at], outcomes, rest)
   cents
 }
 

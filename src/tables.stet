@@ -1,8 +1,9 @@
 // Either kind of table that can estimate the takings of some opening shelves.
 import ./bakery { Bakery, Count }
 import ./counter { Shelf }
+import ./estimates { is_as_good, is_estimate }
+import ./full_table { FullTable }
 import ./sparse_table { SparseTable }
-import ./full_table { FullTable, is_as_good, is_estimate }
 
 pub type Table = full(FullTable) | sparse(SparseTable)
 

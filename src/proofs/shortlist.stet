@@ -9,7 +9,7 @@ spec fn crowd_odds(bakery: Bakery) -> Int {
 // A shelf's exact takings, over the crowds of at most `longest` customers. Each of those crowds
 // brings its share of the table's slips.
 spec fn average_target(bakery: Bakery, shelf: Shelf, longest: Int) -> Target {
-  from_table = full_table.slips_per_customer(bakery) * longest * odds_up_to(bakery.crowds, longest)
+  from_table = estimates.slips_per_customer(bakery) * longest * odds_up_to(bakery.crowds, longest)
   Target {
     cents: worth.crowd_takings(bakery, shelf, longest),
     slips: (from_table + 2 * longest * crowd_odds(bakery)) * all_sequences(bakery, longest),
@@ -50,7 +50,7 @@ proof fn next_average(bakery: Bakery, served: Count, shelf: Shelf) {
   claim widened(bakery, shelf, served)
     .plus(
       forecast.odds_of_size(bakery.crowds, served + 1),
-      full_table.target_of(bakery, shelf, served + 1),
+      estimates.target_of(bakery, shelf, served + 1),
     )
     .is_within(average_target(bakery, shelf, served + 1))
 
@@ -86,8 +86,8 @@ proof fn adds_crowd(
 ) {
   require served < bakery.largest_crowd(), crowd_odds(bakery) <= Int.max_value()
   require is_average(bakery, cents, opening, served)
-  require full_table.is_as_good(bakery, kept, opening),
-    full_table.is_estimate(bakery, estimate, kept, served + 1)
+  require estimates.is_as_good(bakery, kept, opening),
+    estimates.is_estimate(bakery, estimate, kept, served + 1)
   claim is_average(
     bakery,
     cents
@@ -100,10 +100,10 @@ proof fn adds_crowd(
   scale = scale_of(bakery)
   odds = forecast.odds_of_size(bakery.crowds, served + 1)
   so_far = widened(bakery, opening, served)
-  share = full_table.target_of(bakery, opening, served + 1)
+  share = estimates.target_of(bakery, opening, served + 1)
   worth.ignores_surplus(bakery, counter.most_taken(bakery.preferences), kept, opening, served + 1)
   prove is_near(estimate, scale, share)
-  full_table.target_fits(bakery, opening, served + 1)
+  estimates.target_fits(bakery, opening, served + 1)
   grains.stays_near(
     cents,
     scale,

@@ -31,7 +31,7 @@ spec fn is_linked(bakery: Bakery, shelves: [Shelf], kinds: [Kind], pays: [F64]) 
     and are_kinds(bakery, shelves, kinds)
     and pays.size <= shelves.size
     and every at, cents in pays {
-      identical(cents, full_table.pays_for(bakery, outcomes_at(bakery.preferences, shelves[at])))
+      identical(cents, estimates.pays_for(bakery, outcomes_at(bakery.preferences, shelves[at])))
     }
 }
 
