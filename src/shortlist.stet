@@ -2,24 +2,18 @@
 //
 // Floats only ever rule a mix out, and only if it loses by more than their rounding could explain.
 // They never choose the winner, and no figure from here is printed.
-import parallel
 import ./aisles { among }
-import ./bakery { Bakery, Count, ProductId }
+import ./averages
+import ./bakery { Bakery, ProductId }
 import ./counter { Shelf }
 import ./estimates { scale_of }
 import ./forecast { all_mornings }
-import ./grains { Target, chance_of, is_near }
-import ./layouts { Layout }
+import ./grains
 import ./mixes { Mix, is_allowed, on_sale }
 import ./ranking { profit_of }
-import ./sequences
-import ./tables { Table }
-import ./worth { all_sequences, odds_up_to }
+import ./worth
 
 part proofs/shortlist
-
-// Averaging over the crowds may slip twice more for each customer.
-fn slips_per_customer(bakery: Bakery) -> Int { estimates.slips_per_customer(bakery) + 2 }
 
 // An exact amount, in grains, lies between these.
 data Bounds { low: i128, high: i128 }
@@ -105,76 +99,13 @@ fn add_takings(edit bounds: [Bounds], bakery: Bakery, openings: [Shelf]) {
     adds_takings(bakery, opening, (old bounds)[at], bounds[at])
   }
 
-  cents = counter_takings(bakery, openings, layouts.choose(bakery, openings))
-  prove every at, opening in openings { is_close(bakery, cents[at], opening) } by {
-    average_is_close(bakery, cents[at], opening)
-  }
-
+  cents = averages.counter_takings(bakery, openings)
   scale = scale_of(bakery)
-  margin = i128(slips_per_customer(bakery)) * bakery.largest_crowd() * grains.slip
+  margin = i128(averages.most_slips(bakery)) * grains.slip
   for at, edit each in bounds {
     estimate = grains.of(cents[at], scale)
     each = Bounds { low: each.low + estimate - margin, high: each.high + estimate + margin }
   }
-}
-
-// Estimates each shelf's takings at the counter, in cents, averaged over the crowds.
-fn counter_takings(bakery: Bakery, openings: [Shelf], layout: Layout) -> List<F64> {
-  proved require layout.covers(openings.size)
-  claim are_averages(bakery, result, openings)
-
-  cuts = layout.cuts[..]
-  batches = parallel.filled_by(
-    cuts.size - 1,
-    at => from_one_table(bakery, openings[cuts[at]..cuts[at + 1]], layout.is_sparse),
-  )
-
-  var cents = List<F64>()
-  for at, batch in batches {
-    invariant are_averages(bakery, cents, openings[..cuts[at]])
-
-    cents.extend(batch)
-  }
-
-  cents
-}
-
-fn from_one_table(bakery: Bakery, openings: [Shelf], is_sparse: Bool) -> List<F64> {
-  claim are_averages(bakery, result, openings)
-
-  var table = Table(bakery, openings, is_sparse)
-  positions = openings.map(opening => table.position(opening))
-  var cents = List.filled(openings.size, 0.0)
-  spec shelves = table.shelves()
-  prove every at, opening in openings {
-    positions[at] < shelves.size and estimates.is_as_good(bakery, shelves[positions[at]], opening)
-  }
-
-  proof starts_at_zero(bakery)
-  for served in 0..bakery.largest_crowd() {
-    invariant table.bakery() == bakery, table.customers() == served, table.shelves() == shelves
-    invariant cents.size == openings.size
-    invariant every at, opening in openings { is_average(bakery, cents[at], opening, served) }
-
-    table.add_customer()
-    odds = bakery.odds_of_crowd(served + 1)
-    proof skips_crowd(bakery, served)
-    if odds == 0 { continue }
-
-    chance = F64(odds) / F64(bakery.total_crowd_odds())
-    for at, position in positions {
-      invariant cents.size == openings.size
-      invariant every other, opening in openings {
-        is_average(bakery, cents[other], opening, served + Int(other < at))
-      }
-
-      estimate = table.cents_at(position)
-      proof adds_crowd(bakery, served, openings[at], cents[at], shelves[position], estimate)
-      cents[at] += chance * estimate
-    }
-  }
-
-  cents
 }
 
 fn before_opening(bakery: Bakery, mix: Mix) -> i128 {

@@ -27,20 +27,6 @@ test "the bounds hold for a long morning, with huge prices and lopsided odds" {
   expect_bounds_hold(shop)
 }
 
-test "sparse tables give the full one's estimates, wherever the batches are cut" (
-  sketch: Sketch,
-  positions: List<u8>,
-) {
-  shop = sketch.build()
-  openings = mixes.candidates(shop, samples.no_limits).map(mix => mixes.opening_shelf(shop, mix))
-  cuts = ([0, openings.size] + positions.map(at => Int(at) % openings.size)).sorted()
-  full = counter_takings(shop, openings, Layout { is_sparse: false, cuts: [0, openings.size] })
-  sparse =
-    counter_takings(shop, openings, Layout { is_sparse: true, cuts: cuts.map(at => Size(at)) })
-  expect sparse.size == full.size
-  for at, cents in full { expect (sparse[at] - cents).abs() <= cents * 1e-12 }
-}
-
 test "a clear winner is the only contender" {
   shop = corner_bakery()
   expect contenders(shop, mixes.candidates(shop, samples.no_limits)) == [[1, 1, 0, 0]]
