@@ -2,13 +2,14 @@
 import parallel
 import ./bakery { Bakery, Count }
 import ./counter { Shelf }
+import ./crowd_odds
 import ./estimates { scale_of }
 import ./forecast { all_mornings }
 import ./grains { Target, chance_of, is_near }
 import ./layouts { Layout }
 import ./sequences
 import ./tables { Table }
-import ./worth { all_sequences, odds_up_to }
+import ./worth { all_sequences }
 
 part proofs/averages
 

@@ -3,6 +3,7 @@ import big { Integer, power }
 import parallel
 import ./bakery { Bakery, Count, Crowd, Preference, ProductId, max_products }
 import ./counter { Fate, Group, Shelf }
+import ./crowd_odds
 import ./forecast
 import ./sequences { all_odds, members, members_of_crowds, over_sequences }
 import ./shelves { Shelves }
@@ -127,10 +128,10 @@ pub fn with_next(
 
   proof next_in_line(bakery, opening, counted)
   preference_odds = bakery.total_preference_odds()
-  crowd_odds = bakery.odds_of_more_than(counted)
+  odds_of_more = bakery.odds_of_more_than(counted)
   List.filled_by(
     group_count,
-    at => sizes[at].mul_int(preference_odds).add(joining[at].mul_int(crowd_odds)),
+    at => sizes[at].mul_int(preference_odds).add(joining[at].mul_int(odds_of_more)),
   )
 }
 

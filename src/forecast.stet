@@ -3,6 +3,7 @@ import big { Integer, power }
 import parallel
 import ./bakery { Bakery, Count, Crowd, Preference, ProductId }
 import ./counter { Shelf, Stock }
+import ./crowd_odds
 import ./customers { Turnout }
 import ./mixes { Mix }
 import ./ranking
@@ -30,8 +31,7 @@ pub data Outlook {
 
 // The weight of all possible mornings together.
 pub spec fn all_mornings(bakery: Bakery) -> Int {
-  bakery.crowds.sum(crowd => Int(crowd.odds))
-    * power(all_odds(bakery.preferences), bakery.largest_crowd())
+  crowd_odds.total(bakery.crowds) * power(all_odds(bakery.preferences), bakery.largest_crowd())
 }
 
 // A measure's expected value at closing time, times `all_mornings`.

@@ -3,6 +3,7 @@
 import big { power }
 import ./bakery { Bakery, Count, Crowd, Preference, ProductId, max_products }
 import ./counter { Basket, Outcome, Shelf, basket_of, look_alike, without }
+import ./crowd_odds
 import ./forecast { all_mornings }
 import ./mixes { Mix, on_sale }
 import ./ranking { profit_from, profit_of }
@@ -61,12 +62,7 @@ pub spec fn crowd_takings(bakery: Bakery, shelf: Shelf, longest: Int) -> Int {
 
   if longest <= 0 { return 0 }
   crowd_takings(bakery, shelf, longest - 1) * all_odds(bakery.preferences)
-    + forecast.odds_of_size(bakery.crowds, longest) * takings(bakery, shelf, longest)
-}
-
-// The odds that at most this many customers come.
-pub spec fn odds_up_to(crowds: [Crowd], customers: Int) -> Int {
-  crowds.sum(crowd => if crowd.customers <= customers { Int(crowd.odds) } else { 0 })
+    + crowd_odds.exactly(bakery.crowds, longest) * takings(bakery, shelf, longest)
 }
 
 // The cents that the standing orders pay, less what the trays cost.

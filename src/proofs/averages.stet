@@ -1,19 +1,15 @@
 part of averages
 
-spec fn crowd_odds(bakery: Bakery) -> Int {
-  claim result > 0
-
-  bakery.crowds.sum(crowd => Int(crowd.odds))
-}
-
 // A shelf's exact takings, over the crowds of at most `longest` customers. Each of those crowds
 // brings its share of the table's slips.
 spec fn average_target(bakery: Bakery, shelf: Shelf, longest: Int) -> Target {
-  from_table = estimates.slips_per_customer(bakery) * longest * odds_up_to(bakery.crowds, longest)
+  from_table =
+    estimates.slips_per_customer(bakery) * longest * crowd_odds.at_most(bakery.crowds, longest)
   Target {
     cents: worth.crowd_takings(bakery, shelf, longest),
-    slips: (from_table + 2 * longest * crowd_odds(bakery)) * all_sequences(bakery, longest),
-    weight: crowd_odds(bakery) * all_sequences(bakery, longest),
+    slips: (from_table + 2 * longest * crowd_odds.total(bakery.crowds))
+      * all_sequences(bakery, longest),
+    weight: crowd_odds.total(bakery.crowds) * all_sequences(bakery, longest),
   }
 }
 
@@ -49,18 +45,18 @@ spec fn widened(bakery: Bakery, shelf: Shelf, served: Int) -> Target {
 proof fn next_average(bakery: Bakery, served: Count, shelf: Shelf) {
   claim widened(bakery, shelf, served)
     .plus(
-      forecast.odds_of_size(bakery.crowds, served + 1),
+      crowd_odds.exactly(bakery.crowds, served + 1),
       estimates.target_of(bakery, shelf, served + 1),
     )
     .is_within(average_target(bakery, shelf, served + 1))
 
-  worth.crowd_odds_grow(bakery.crowds, served + 1)
-  prove odds_up_to(bakery.crowds, served) * all_sequences(bakery, served + 1) >= 0
+  crowd_odds.one_size_more(bakery.crowds, served + 1)
+  prove crowd_odds.at_most(bakery.crowds, served) * all_sequences(bakery, served + 1) >= 0
 }
 
 proof fn skips_crowd(bakery: Bakery, served: Count) {
   claim every cents: F64, shelf: Shelf {
-    if forecast.odds_of_size(bakery.crowds, served + 1) == 0
+    if crowd_odds.exactly(bakery.crowds, served + 1) == 0
         and is_average(bakery, cents, shelf, served) {
       is_average(bakery, cents, shelf, served + 1)
     }
@@ -84,21 +80,22 @@ proof fn adds_crowd(
   kept: Shelf,
   estimate: F64,
 ) {
-  require served < bakery.largest_crowd(), crowd_odds(bakery) <= Int.max_value()
+  require served < bakery.largest_crowd(), crowd_odds.total(bakery.crowds) <= Int.max_value()
   require is_average(bakery, cents, opening, served)
   require estimates.is_as_good(bakery, kept, opening),
     estimates.is_estimate(bakery, estimate, kept, served + 1)
   claim is_average(
     bakery,
     cents
-      + chance_of(forecast.odds_of_size(bakery.crowds, served + 1), crowd_odds(bakery)) * estimate,
+      + chance_of(crowd_odds.exactly(bakery.crowds, served + 1), crowd_odds.total(bakery.crowds))
+        * estimate,
     opening,
     served + 1,
   )
-  claim 0 <= forecast.odds_of_size(bakery.crowds, served + 1) <= crowd_odds(bakery)
+  claim 0 <= crowd_odds.exactly(bakery.crowds, served + 1) <= crowd_odds.total(bakery.crowds)
 
   scale = scale_of(bakery)
-  odds = forecast.odds_of_size(bakery.crowds, served + 1)
+  odds = crowd_odds.exactly(bakery.crowds, served + 1)
   so_far = widened(bakery, opening, served)
   share = estimates.target_of(bakery, opening, served + 1)
   worth.ignores_surplus(bakery, counter.most_taken(bakery.preferences), kept, opening, served + 1)
@@ -111,7 +108,7 @@ proof fn adds_crowd(
     sequences.all_odds(bakery.preferences),
     so_far,
   )
-  grains.adds_share(cents, so_far, odds, crowd_odds(bakery), estimate, share, scale)
+  grains.adds_share(cents, so_far, odds, crowd_odds.total(bakery.crowds), estimate, share, scale)
   next_average(bakery, served, opening)
 }
 
@@ -122,7 +119,7 @@ proof fn average_is_close(bakery: Bakery, cents: F64, shelf: Shelf) {
   longest = bakery.largest_crowd()
   scale = scale_of(bakery)
   target = average_target(bakery, shelf, longest)
-  prove odds_up_to(bakery.crowds, longest) == crowd_odds(bakery)
+  prove crowd_odds.at_most(bakery.crowds, longest) == crowd_odds.total(bakery.crowds)
   worth.crowd_takings_are_limited(bakery, shelf, longest)
   most = longest * bakery.highest_bill_cents()
   prove most * scale * target.weight <= grains.most_grains * target.weight

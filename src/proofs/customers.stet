@@ -48,10 +48,6 @@ proof fn one_more_behind_leaders(
   }
 }
 
-spec fn odds_beyond(crowds: [Crowd], customers: Int) -> Int {
-  crowds.sum(crowd => if crowd.customers > customers { Int(crowd.odds) } else { 0 })
-}
-
 // Counting one more customer scales what's been counted, and adds the crowds that have one.
 proof fn next_in_line(bakery: Bakery, opening: Shelf, counted: Count) {
   claim every group: Group {
@@ -59,7 +55,7 @@ proof fn next_in_line(bakery: Bakery, opening: Shelf, counted: Count) {
       == members_of_crowds(bakery.crowds, bakery.preferences, opening, counted, group) * all_odds(
         bakery.preferences
       )
-        + odds_beyond(bakery.crowds, counted) * over_sequences(
+        + crowd_odds.more_than(bakery.crowds, counted) * over_sequences(
           bakery.preferences,
           opening,
           counted,
@@ -79,7 +75,7 @@ proof fn next_in_crowds(
 ) {
   claim members_of_crowds(crowds, preferences, opening, counted + 1, group)
     == members_of_crowds(crowds, preferences, opening, counted, group) * all_odds(preferences)
-      + odds_beyond(crowds, counted) * over_sequences(
+      + crowd_odds.more_than(crowds, counted) * over_sequences(
         preferences,
         opening,
         counted,

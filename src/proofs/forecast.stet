@@ -8,16 +8,12 @@ pub proof fn next_crowd(bakery: Bakery, opening: Shelf, longest: Count) {
         == over_crowds(bakery.crowds, bakery.preferences, opening, longest - 1, measure) * all_odds(
           bakery.preferences
         )
-          + odds_of_size(bakery.crowds, longest) * over_sequences(
+          + crowd_odds.exactly(bakery.crowds, longest) * over_sequences(
             bakery.preferences, opening, longest, measure,
           )
   } by {
     one_longer(bakery.crowds, bakery.preferences, opening, longest, measure)
   }
-}
-
-pub spec fn odds_of_size(crowds: [Crowd], customers: Int) -> Int {
-  crowds.sum(crowd => if crowd.customers == customers { Int(crowd.odds) } else { 0 })
 }
 
 proof fn one_longer(
@@ -29,7 +25,7 @@ proof fn one_longer(
 ) {
   claim over_crowds(crowds, preferences, opening, longest, measure)
     == over_crowds(crowds, preferences, opening, longest - 1, measure) * all_odds(preferences)
-      + odds_of_size(crowds, longest) * over_sequences(preferences, opening, longest, measure)
+      + crowd_odds.exactly(crowds, longest) * over_sequences(preferences, opening, longest, measure)
   claim over_crowds(crowds, preferences, opening, -1, measure) == 0
 
   if crowds.size > 0 {
@@ -115,7 +111,7 @@ proof fn crowds_balance(
     over_crowds(crowds, preferences, opening, longest, :sold_out(id)),
     baked,
     opening[id],
-    crowds.sum(crowd => Int(crowd.odds)) * power(all_odds(preferences), longest),
+    crowd_odds.total(crowds) * power(all_odds(preferences), longest),
   )
 
   if crowds.last() is some(crowd) {

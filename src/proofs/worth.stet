@@ -187,27 +187,17 @@ proof fn leaders_pay_the_rest(leaders: [Preference], bakery: Bakery, shelf: Shel
   }
 }
 
-pub proof fn crowd_odds_grow(crowds: [Crowd], customers: Int) {
-  claim odds_up_to(crowds, customers)
-    == odds_up_to(crowds, customers - 1) + forecast.odds_of_size(crowds, customers)
-  claim 0
-    <= odds_up_to(crowds, customers - 1)
-    <= odds_up_to(crowds, customers)
-    <= crowds.sum(crowd => Int(crowd.odds))
-  claim odds_up_to(crowds, -1) == 0
-}
-
 proof fn crowd_takings_are_the_rest(bakery: Bakery, shelf: Shelf, longest: Count) {
   decreases longest
   claim crowd_takings(bakery, shelf, longest) + crowd_unsold(bakery, shelf, longest)
-    == full_price(bakery, shelf) * odds_up_to(bakery.crowds, longest)
+    == full_price(bakery, shelf) * crowd_odds.at_most(bakery.crowds, longest)
       * all_sequences(bakery, longest)
 
   forecast.next_crowd(bakery, shelf, longest)
   prove crowd_unsold(bakery, shelf, longest)
     == crowd_unsold(bakery, shelf, longest - 1) * all_odds(bakery.preferences)
-      + forecast.odds_of_size(bakery.crowds, longest) * unsold(bakery, shelf, longest)
-  crowd_odds_grow(bakery.crowds, longest)
+      + crowd_odds.exactly(bakery.crowds, longest) * unsold(bakery, shelf, longest)
+  crowd_odds.one_size_more(bakery.crowds, longest)
   takings_are_the_rest(bakery, shelf, longest)
   if longest > 0 { crowd_takings_are_the_rest(bakery, shelf, longest - 1) }
 }
@@ -216,14 +206,14 @@ pub proof fn crowd_takings_are_limited(bakery: Bakery, shelf: Shelf, longest: Co
   decreases longest
   claim 0
     <= crowd_takings(bakery, shelf, longest)
-    <= longest * bakery.highest_bill_cents() * odds_up_to(bakery.crowds, longest)
+    <= longest * bakery.highest_bill_cents() * crowd_odds.at_most(bakery.crowds, longest)
       * all_sequences(bakery, longest)
 
   if longest > 0 {
     crowd_takings_are_limited(bakery, shelf, longest - 1)
-    crowd_odds_grow(bakery.crowds, longest)
+    crowd_odds.one_size_more(bakery.crowds, longest)
     takings_are_limited(bakery, shelf, longest)
-    earlier = odds_up_to(bakery.crowds, longest - 1)
+    earlier = crowd_odds.at_most(bakery.crowds, longest - 1)
     prove 0
       <= crowd_takings(bakery, shelf, longest - 1) * all_odds(bakery.preferences)
       <= (longest - 1) * bakery.highest_bill_cents() * earlier * all_sequences(bakery, longest)
@@ -266,6 +256,5 @@ pub proof fn profit_is_takings(bakery: Bakery, mix: Mix) {
       + ordered_less_cost(bakery, mix, 2)
       + ordered_less_cost(bakery, mix, 3)
   crowd_takings_are_the_rest(bakery, on_sale(bakery, mix), bakery.largest_crowd())
-  prove odds_up_to(bakery.crowds, bakery.largest_crowd())
-    == bakery.crowds.sum(crowd => Int(crowd.odds))
+  prove crowd_odds.at_most(bakery.crowds, bakery.largest_crowd()) == crowd_odds.total(bakery.crowds)
 }
