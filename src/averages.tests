@@ -6,7 +6,7 @@ test "sparse tables give the full one's estimates, wherever the batches are cut"
   positions: List<u8>,
 ) {
   shop = sketch.build()
-  openings = mixes.candidates(shop, samples.no_limits).map(mix => mixes.opening_shelf(shop, mix))
+  openings = mixes.candidates(shop, samples.no_caps).map(mix => mixes.opening_shelf(shop, mix))
   cuts = ([0, openings.size] + positions.map(at => Int(at) % openings.size)).sorted()
   full = in_batches(shop, openings, Layout { is_sparse: false, cuts: [0, openings.size] })
   sparse = in_batches(shop, openings, Layout { is_sparse: true, cuts: cuts.map(at => Size(at)) })

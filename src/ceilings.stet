@@ -7,7 +7,7 @@ import big { Integer }
 import ./bakery { Bakery, Count, ProductId }
 import ./mixes { Mix, is_allowed }
 import ./ranking { profit_from, profit_of }
-import ./tray_limits { is_most_from }
+import ./tray_caps { is_most_from }
 
 // The ceiling is in cents, over the same denominator as a forecast's profit.
 pub data Prospect { mix: Mix, ceiling: Integer }
@@ -52,7 +52,7 @@ fn ceiling_of(bakery: Bakery, mix: Mix, edit known: Known) -> Integer {
     invariant range_list(0, id).sum(done => profit_from(bakery, mix, done)) <= ceiling.value()
 
     key = (id, mix[id])
-    if not known.has(key) { known[key] = tray_limits.profit_alone(bakery, id, mix[id]) }
+    if not known.has(key) { known[key] = tray_caps.profit_alone(bakery, id, mix[id]) }
     ceiling = ceiling.add(known[key])
   }
 

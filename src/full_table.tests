@@ -5,7 +5,7 @@ import ./samples { Sketch }
 // The bakery has one crowd.
 fn expect_model_takings(shop: Bakery) {
   customers = shop.largest_crowd()
-  candidates = mixes.candidates(shop, samples.no_limits)
+  candidates = mixes.candidates(shop, samples.no_caps)
   var table = FullTable(shop, candidates.map(mix => mixes.opening_shelf(shop, mix)))
   for _ in 0..customers { table.add_customer() }
 

@@ -121,23 +121,23 @@ pub fn check_orders(bakery: Bakery) {
   }
 }
 
-// No product has more trays than its limit, unless its standing order needs them.
-pub spec fn is_within(bakery: Bakery, limits: Mix, mix: Mix) -> Bool {
+// No product has more trays than its cap, unless its standing order needs them.
+pub spec fn is_within_caps(bakery: Bakery, caps: Mix, mix: Mix) -> Bool {
   every id, product in bakery.products {
-    mix[id] <= limits[id] or (mix[id] - 1) * product.tray_size < product.standing_order
+    mix[id] <= caps[id] or (mix[id] - 1) * product.tray_size < product.standing_order
   }
 }
 
-// Lists every allowed mix with no more trays of a product than `limits` has, unless its standing
+// Lists every allowed mix with no more trays of a product than `caps` has, unless its standing
 // order needs them.
-pub fn candidates(bakery: Bakery, limits: Mix) -> List<Mix> {
+pub fn candidates(bakery: Bakery, caps: Mix) -> List<Mix> {
   claim if succeeds {
     result.size > 0 and every mix in result { is_allowed(bakery, mix) }
   }
 
   claim if succeeds {
     every mix: Mix {
-      if is_allowed(bakery, mix) and is_within(bakery, limits, mix) { result.has(mix) }
+      if is_allowed(bakery, mix) and is_within_caps(bakery, caps, mix) { result.has(mix) }
     }
   }
 
@@ -150,10 +150,10 @@ pub fn candidates(bakery: Bakery, limits: Mix) -> List<Mix> {
   var mixes: List<Mix> = [base]
   for id in 0..bakery.products.size {
     // So far, the list has the mixes that add trays of the earlier products alone.
-    invariant lists_all(bakery, limits, base, id, mixes)
+    invariant lists_all(bakery, caps, base, id, mixes)
 
-    larger = with_more_trays(bakery, mixes, id, limits[id])
-    proof one_more_product(bakery, limits, base, id, mixes, larger)
+    larger = with_more_trays(bakery, mixes, id, caps[id])
+    proof one_more_product(bakery, caps, base, id, mixes, larger)
     mixes = larger
   }
 
@@ -161,19 +161,19 @@ pub fn candidates(bakery: Bakery, limits: Mix) -> List<Mix> {
 }
 
 // Returns these mixes, each followed by the ones that add trays of one product to it.
-fn with_more_trays(bakery: Bakery, mixes: [Mix], id: ProductId, limit: Count) -> List<Mix> {
+fn with_more_trays(bakery: Bakery, mixes: [Mix], id: ProductId, cap: Count) -> List<Mix> {
   proved require id < bakery.products.size, every mix in mixes { is_allowed(bakery, mix) }
   claim every mix in result { is_allowed(bakery, mix) }
   claim result.size >= mixes.size
-  claim every mix in mixes { lists_more(bakery, mix, id, limit, result) }
+  claim every mix in mixes { lists_more(bakery, mix, id, cap, result) }
 
   var larger = List<Mix>()
   for at, mix in mixes {
-    invariant every done in mixes[..at] { lists_more(bakery, done, id, limit, larger) }
+    invariant every done in mixes[..at] { lists_more(bakery, done, id, cap, larger) }
 
     spec before = larger
     larger.push(mix)
-    for extra in 0..min(limit - mix[id], room_for(bakery, mix, id)) {
+    for extra in 0..min(cap - mix[id], room_for(bakery, mix, id)) {
       invariant before.is_prefix_of(larger), larger.size == before.size + extra + 1
       invariant every count in mix[id]..=mix[id] + extra {
         larger[before.size + count - mix[id]] == with_count(mix, id, count)

@@ -7,7 +7,7 @@ import ./mixes { Mix }
 import ./ranking { is_no_worse, profit_of }
 import ./shortlist
 import ./swaps
-import ./tray_limits
+import ./tray_caps
 
 part proofs/planner
 
@@ -47,8 +47,8 @@ pub fn recommend(bakery: Bakery, with_turnout: Bool = false) -> Forecast {
   }
 
   mixes.check_orders(bakery)  // The next step can be slow, so refuse before it.
-  limits = tray_limits.most_worth_baking(bakery)
-  candidates = mixes.candidates(bakery, limits)
+  caps = tray_caps.most_worth_baking(bakery)
+  candidates = mixes.candidates(bakery, caps)
   contenders = shortlist.contenders(bakery, candidates)
   best = best_contender(bakery, swaps.distinct(bakery, contenders), with_turnout)
   prove every mix in contenders { is_no_worse(bakery, best.mix, mix) }
@@ -56,7 +56,7 @@ pub fn recommend(bakery: Bakery, with_turnout: Bool = false) -> Forecast {
   prove every rival: Mix {
     if mixes.is_allowed(bakery, rival) { is_no_worse(bakery, best.mix, rival) }
   } by {
-    wins_past_limits(bakery, limits, best.mix, rival)
+    wins_past_caps(bakery, caps, best.mix, rival)
   }
 
   best

@@ -107,20 +107,20 @@ test "under any limits, the recommendation is the model's, or there's no mix to 
   expect [Int(mix[0]), mix[1], mix[2], mix[3]] == model.best_mix(shop)
 }
 
-// These mornings are too long for the model, and roomy enough for the tray limits to matter.
+// These mornings are too long for the model, and roomy enough for the tray caps to matter.
 test "the shortcuts lose nothing against forecasting every mix" (sketch: Sketch) {
   var shop = sketch.build()
   shop.oven_space += 3
   for edit crowd in shop.crowds { crowd.customers = crowd.customers * 2 + 1 }
 
-  forecasts = mixes.candidates(shop, samples.no_limits).map(mix => forecast.of_mix(shop, mix))
+  forecasts = mixes.candidates(shop, samples.no_caps).map(mix => forecast.of_mix(shop, mix))
   expect recommend(shop) == best_of(shop, forecasts)
 }
 
 test "the ceilings lose nothing when every mix is a contender" (sketch: Sketch) {
   var shop = sketch.build()
   shop.oven_space += 2
-  candidates = mixes.candidates(shop, samples.no_limits)
+  candidates = mixes.candidates(shop, samples.no_caps)
   expect best_contender(shop, candidates, true) == best_forecast(shop, candidates, true)
 }
 
@@ -129,7 +129,7 @@ test "a mix whose ceiling only equals the leader's profit may still win the tie"
   var shop = Bakery { ..corner_bakery(), oven_space: 2, products: plain_products() }
   shop.crowds = [Crowd { customers: 0, odds: 1 }]
   for edit product in shop.products { product.tray_cost = 0 }
-  expect best_contender(shop, mixes.candidates(shop, samples.no_limits).reversed(), false).mix
+  expect best_contender(shop, mixes.candidates(shop, samples.no_caps).reversed(), false).mix
     == [0; 4]
 }
 
@@ -148,7 +148,7 @@ test "the best mix is found however large or lopsided the numbers are" (
   for at, edit crowd in shop.crowds { crowd.odds = odds[at] }
   for at, edit preference in shop.preferences { preference.odds = odds[3 + at] }
 
-  forecasts = mixes.candidates(shop, samples.no_limits).map(mix => forecast.of_mix(shop, mix))
+  forecasts = mixes.candidates(shop, samples.no_caps).map(mix => forecast.of_mix(shop, mix))
   expect recommend(shop) == best_of(shop, forecasts)
 }
 

@@ -2,8 +2,8 @@
 import ./bakery { Bakery, Crowd, Money, Preference, Product }
 import ./mixes { Mix }
 
-// Tray limits that leave it to the oven.
-pub const no_limits: Mix = [1_000_000_000; 4]
+// Tray caps that leave it to the oven.
+pub const no_caps: Mix = [1_000_000_000; 4]
 
 // One or two customers, who mostly want cheese bread. Some would settle for a roll.
 pub fn corner_bakery() -> Bakery {
@@ -97,7 +97,7 @@ pub fn Sketch.build(self) -> Bakery {
 // By product, how many trays could be made beyond its standing order's, if there's a limit.
 pub type SpareTrays = [UpToThree?; 4]
 
-pub fn Sketch.build_with_limits(self, spare_trays: SpareTrays) -> Bakery {
+pub fn Sketch.build_with_max_trays(self, spare_trays: SpareTrays) -> Bakery {
   var bakery = @build()
   for id, edit product in bakery.products {
     if spare_trays[id] is some(spare) {

@@ -69,7 +69,7 @@ fn profit_bounds(bakery: Bakery, candidates: [Mix]) -> List<Bounds> {
   aisle_of = aisles.of(bakery)
   scale = scale_of(bakery)
   var bounds = candidates.map(mix => {
-    settled = before_opening(bakery, mix) * scale
+    settled = cents_before_opening(bakery, mix) * scale
     Bounds { low: settled, high: settled }
   })
 
@@ -108,8 +108,8 @@ fn add_takings(edit bounds: [Bounds], bakery: Bakery, openings: [Shelf]) {
   }
 }
 
-fn before_opening(bakery: Bakery, mix: Mix) -> i128 {
-  claim result == worth.before_opening(bakery, mix)
+fn cents_before_opening(bakery: Bakery, mix: Mix) -> i128 {
+  claim result == worth.cents_before_opening(bakery, mix)
 
   var cents: i128 = 0
   for id, product in bakery.products {

@@ -4,7 +4,7 @@ import ./model
 import ./samples { Sketch }
 
 fn all_openings(shop: Bakery) -> List<Shelf> {
-  mixes.candidates(shop, samples.no_limits).map(mix => mixes.opening_shelf(shop, mix))
+  mixes.candidates(shop, samples.no_caps).map(mix => mixes.opening_shelf(shop, mix))
 }
 
 test "every mix's takings are the model's, for each crowd on the way to the largest" (
@@ -23,7 +23,7 @@ test "every mix's takings are the model's, for each crowd on the way to the larg
   for customers in 1..=4 {
     table.add_customer()
     shorter = Bakery { ..shop, crowds: [Crowd { customers, odds: 1 }] }
-    for mix in mixes.candidates(shop, samples.no_limits) {
+    for mix in mixes.candidates(shop, samples.no_caps) {
       cents = model.counter_cents(shorter, [mix[0], mix[1], mix[2], mix[3]])
       error = table.cents_at(table.position(mixes.opening_shelf(shop, mix))) - cents
       expect error.abs() <= cents * F64(16 * customers) * F64.epsilon()

@@ -27,7 +27,7 @@ test "when two products are alike, the recommendation is still the model's" (
   other: ProductId,
   spare_trays: samples.SpareTrays,
 ) {
-  var shop = sketch.build_with_limits(spare_trays)
+  var shop = sketch.build_with_max_trays(spare_trays)
   twin = 1 + other % (shop.products.size - 1)
   shop.products[twin] = copy shop.products[0]
   shop.products[twin].max_trays = if spare_trays[twin] is none { 9 } else { 3 }

@@ -66,7 +66,7 @@ pub spec fn crowd_takings(bakery: Bakery, shelf: Shelf, longest: Int) -> Int {
 }
 
 // The cents that the standing orders pay, less what the trays cost.
-pub spec fn before_opening(bakery: Bakery, mix: Mix) -> Int {
+pub spec fn cents_before_opening(bakery: Bakery, mix: Mix) -> Int {
   range_list(0, bakery.products.size).sum(
     id => bakery.products[id].standing_order * bakery.products[id].price.units
       - mix[id] * bakery.products[id].tray_cost.units

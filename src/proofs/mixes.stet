@@ -1,11 +1,11 @@
 part of mixes
 
-// The list has this mix, and each that adds trays of one product to it, up to the limit, its
+// The list has this mix, and each that adds trays of one product to it, up to the cap, its
 // `max_trays` and the oven.
-spec fn lists_more(bakery: Bakery, mix: Mix, id: ProductId, limit: Count, list: [Mix]) -> Bool {
+spec fn lists_more(bakery: Bakery, mix: Mix, id: ProductId, cap: Count, list: [Mix]) -> Bool {
   product = bakery.products.get(id) else return true
   list.has(mix) and every count: Count {
-    if mix[id] < count <= min(limit, product.max_trays)
+    if mix[id] < count <= min(cap, product.max_trays)
         and space_needed(bakery, mix) + (count - mix[id]) * product.tray_space
           <= bakery.oven_space {
       list.has(with_count(mix, id, count))
@@ -14,10 +14,10 @@ spec fn lists_more(bakery: Bakery, mix: Mix, id: ProductId, limit: Count, list: 
 }
 
 // The list has each candidate that only differs from `base` in the first few products.
-spec fn lists_all(bakery: Bakery, limits: Mix, base: Mix, products: Int, list: [Mix]) -> Bool {
+spec fn lists_all(bakery: Bakery, caps: Mix, base: Mix, products: Int, list: [Mix]) -> Bool {
   every mix: Mix {
     if is_allowed(bakery, mix)
-        and is_within(bakery, limits, mix)
+        and is_within_caps(bakery, caps, mix)
         and agree_from(products, mix, base) {
       list.has(mix)
     }
@@ -34,27 +34,27 @@ spec fn just_covers(product: Product, trays: Int) -> Bool {
 
 proof fn one_more_product(
   bakery: Bakery,
-  limits: Mix,
+  caps: Mix,
   base: Mix,
   id: ProductId,
   shorter: [Mix],
   longer: [Mix],
 ) {
   require id < bakery.products.size, just_covers(bakery.products[id], base[id])
-  require lists_all(bakery, limits, base, id, shorter)
-  require every mix in shorter { lists_more(bakery, mix, id, limits[id], longer) }
-  claim lists_all(bakery, limits, base, id + 1, longer)
+  require lists_all(bakery, caps, base, id, shorter)
+  require every mix in shorter { lists_more(bakery, mix, id, caps[id], longer) }
+  claim lists_all(bakery, caps, base, id + 1, longer)
 
   prove every mix: Mix {
     if is_allowed(bakery, mix)
-        and is_within(bakery, limits, mix)
+        and is_within_caps(bakery, caps, mix)
         and agree_from(id + 1, mix, base) {
       longer.has(mix)
     }
   } by {
     fewer = with_count(mix, id, base[id])
     space_changes(bakery, mix, id, base[id])
-    prove lists_more(bakery, fewer, id, limits[id], longer)
+    prove lists_more(bakery, fewer, id, caps[id], longer)
   }
 }
 

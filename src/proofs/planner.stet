@@ -1,11 +1,11 @@
 part of planner
 
-// A mix that's over a limit loses to the same mix with a tray fewer, and so on until it's within
+// A mix that's over a cap loses to the same mix with a tray fewer, and so on until it's within
 // them.
-proof fn wins_past_limits(bakery: Bakery, limits: Mix, best: Mix, rival: Mix) {
-  require every id in 0..bakery.products.size { tray_limits.is_enough(bakery, id, limits[id]) }
+proof fn wins_past_caps(bakery: Bakery, caps: Mix, best: Mix, rival: Mix) {
+  require every id in 0..bakery.products.size { tray_caps.is_enough(bakery, id, caps[id]) }
   require every mix: Mix {
-    if mixes.is_allowed(bakery, mix) and mixes.is_within(bakery, limits, mix) {
+    if mixes.is_allowed(bakery, mix) and mixes.is_within_caps(bakery, caps, mix) {
       is_no_worse(bakery, best, mix)
     }
   }
@@ -14,9 +14,9 @@ proof fn wins_past_limits(bakery: Bakery, limits: Mix, best: Mix, rival: Mix) {
   decreases rival[0] + rival[1] + rival[2] + rival[3]
   claim is_no_worse(bakery, best, rival)
 
-  if range_list(0, bakery.products.size).first_where(id => rival[id] > limits[id]) is some(id) {
+  if range_list(0, bakery.products.size).first_where(id => rival[id] > caps[id]) is some(id) {
     fewer = mixes.with_count(rival, id, rival[id] - 1)
     mixes.space_changes(bakery, rival, id, rival[id] - 1)
-    wins_past_limits(bakery, limits, best, fewer)
+    wins_past_caps(bakery, caps, best, fewer)
   }
 }

@@ -3,7 +3,7 @@ part of shortlist
 // A mix's profit, if only its first few aisles were open to the customers.
 spec fn profit_up_to(bakery: Bakery, mix: Mix, aisle_of: aisles.Aisles, open: Int) -> Int {
   shelf = among(on_sale(bakery, mix), aisle_of, 0, open)
-  worth.before_opening(bakery, mix) * all_mornings(bakery)
+  worth.cents_before_opening(bakery, mix) * all_mornings(bakery)
     + worth.crowd_takings(bakery, shelf, bakery.largest_crowd())
 }
 

@@ -243,14 +243,14 @@ pub proof fn profit_is_takings(bakery: Bakery, mix: Mix) {
   require mixes.is_allowed(bakery, mix)
   claim profit_of(bakery, mix)
     == crowd_takings(bakery, on_sale(bakery, mix), bakery.largest_crowd())
-      + before_opening(bakery, mix) * all_mornings(bakery)
+      + cents_before_opening(bakery, mix) * all_mornings(bakery)
 
   ranking.profit_by_product(bakery, mix)
   profit_from_the_rest(bakery, mix, 0)
   profit_from_the_rest(bakery, mix, 1)
   profit_from_the_rest(bakery, mix, 2)
   profit_from_the_rest(bakery, mix, 3)
-  prove before_opening(bakery, mix)
+  prove cents_before_opening(bakery, mix)
     == ordered_less_cost(bakery, mix, 0)
       + ordered_less_cost(bakery, mix, 1)
       + ordered_less_cost(bakery, mix, 2)

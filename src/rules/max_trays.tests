@@ -25,7 +25,7 @@ const mostly_broa = """
 
 test "with max_trays, the printed report is the model's" (sketch: Sketch, spare_trays: SpareTrays)
     with scenarios {
-  shop = sketch.build_with_limits(spare_trays)
+  shop = sketch.build_with_max_trays(spare_trays)
   with_tool(() => {
     expect printed_lines("--customers --exact", samples.file_of(shop))
       == model_report.lines(shop, is_exact: true)

@@ -1,6 +1,6 @@
 // Two pairs of shelves are followed through the same customers. In each, one shelf has a tray more
 // of a product than the other. The pair that has only that product never gains less by the tray.
-part of tray_limits
+part of tray_caps
 
 spec data Pair { fewer: Shelf, more: Shelf }
 
@@ -216,7 +216,7 @@ proof fn only_one_earns(bakery: Bakery, id: ProductId, lone: Mix) {
 
 // No allowed mix has more trays of a product than could be made, and fit beside the standing
 // orders.
-proof fn room_limits(bakery: Bakery, base: Mix, id: ProductId, room: Int) {
+proof fn room_is_a_cap(bakery: Bakery, base: Mix, id: ProductId, room: Int) {
   require id < bakery.products.size
   require room == min(
     (bakery.oven_space - mixes.space_needed(bakery, base)) / bakery.products[id].tray_space,

@@ -12,9 +12,9 @@ test "a free tray is worth baking only if somebody could reach it" {
   expect most_worth_baking(shop) == [2, 2, 0, 0]
 }
 
-test "the oven limits the trays too" { expect most_worth_baking(corner_bakery()) == [1, 1, 0, 0] }
+test "the oven caps the trays too" { expect most_worth_baking(corner_bakery()) == [1, 1, 0, 0] }
 
-test "the search for a limit stops at max_trays" {
+test "the search for a cap stops at max_trays" {
   var shop = Bakery { ..corner_bakery(), oven_space: 1_000_000_000 }
   shop.products[0].max_trays = 1
   expect most_worth_baking(shop) == [1, 1, 0, 0]

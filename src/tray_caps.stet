@@ -1,5 +1,6 @@
-// Finds how many trays of each product could possibly be worth baking, which keeps the search small
-// however roomy the oven is.
+// Finds each product's cap: the most trays of it that could possibly be worth baking. That keeps
+// the search small however roomy the oven is. A cap is only a shortcut, and never changes the
+// answer as the baker's own limit, `max_trays`, does.
 //
 // One more item on the shelf changes nothing until the product would have sold out, and then adds
 // at most its own price to the takings. So a tray earns the most when its product is the only one
@@ -12,12 +13,12 @@ import ./mixes { Mix, is_allowed, on_sale, with_count }
 import ./ranking { profit_from, profit_of }
 import ./sequences { after_visit, led_by, over_crowds, over_sequences }
 
-part proofs/tray_limits
+part proofs/tray_caps
 
 // Any allowed mix with more trays of this product could drop one, and would earn no less.
-pub spec fn is_enough(bakery: Bakery, id: ProductId, limit: Count) -> Bool {
+pub spec fn is_enough(bakery: Bakery, id: ProductId, cap: Count) -> Bool {
   every mix: Mix {
-    if is_allowed(bakery, mix) and mix[id] > limit {
+    if is_allowed(bakery, mix) and mix[id] > cap {
       fewer = with_count(mix, id, mix[id] - 1)
       is_allowed(bakery, fewer) and profit_of(bakery, fewer) >= profit_of(bakery, mix)
     }
@@ -27,9 +28,9 @@ pub spec fn is_enough(bakery: Bakery, id: ProductId, limit: Count) -> Bool {
 pub fn most_worth_baking(bakery: Bakery) -> Mix {
   claim every id in 0..bakery.products.size { is_enough(bakery, id, result[id]) }
 
-  var limits: Mix = [0; max_products]
-  for id in 0..bakery.products.size { limits[id] = most_trays(bakery, id) }
-  limits
+  var caps: Mix = [0; max_products]
+  for id in 0..bakery.products.size { caps[id] = most_trays(bakery, id) }
+  caps
 }
 
 fn most_trays(bakery: Bakery, id: ProductId) -> Count {
@@ -39,7 +40,7 @@ fn most_trays(bakery: Bakery, id: ProductId) -> Count {
   alone = with_one_order(bakery, id)
   var mix = mixes.smallest(alone)
   room = mixes.room_for(bakery, mixes.smallest(bakery), id)
-  proof room_limits(bakery, mixes.smallest(bakery), id, room)
+  proof room_is_a_cap(bakery, mixes.smallest(bakery), id, room)
   spec first = mix[id]
   prove first == mixes.smallest(bakery)[id]
   if room <= 0 { return mix[id] }
