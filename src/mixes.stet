@@ -129,23 +129,14 @@ pub spec fn is_within_caps(bakery: Bakery, caps: Mix, mix: Mix) -> Bool {
 }
 
 // Lists every allowed mix with no more trays of a product than `caps` has, unless its standing
-// order needs them.
+// order needs them. The orders have to have passed `check_orders`.
 pub fn candidates(bakery: Bakery, caps: Mix) -> List<Mix> {
-  claim if succeeds {
-    result.size > 0 and every mix in result { is_allowed(bakery, mix) }
+  proved require is_allowed(bakery, smallest(bakery))
+  claim result.size > 0, every mix in result { is_allowed(bakery, mix) }
+  claim every mix: Mix {
+    if is_allowed(bakery, mix) and is_within_caps(bakery, caps, mix) { result.has(mix) }
   }
 
-  claim if succeeds {
-    every mix: Mix {
-      if is_allowed(bakery, mix) and is_within_caps(bakery, caps, mix) { result.has(mix) }
-    }
-  }
-
-  claim if fails {
-    every mix: Mix { not is_allowed(bakery, mix) }
-  }
-
-  check_orders(bakery)
   base = smallest(bakery)
   var mixes: List<Mix> = [base]
   for id in 0..bakery.products.size {

@@ -31,20 +31,16 @@ test "no mix has more trays of a product than its max_trays" {
 test "a standing order may take all of max_trays, but no more" {
   var shop = corner_bakery()
   (shop.products[1].standing_order, shop.products[1].max_trays) = (4, 2)
+  expect check_orders(shop) succeeds
   expect candidates(shop, no_caps) == [[0, 2, 0, 0], [0, 2, 1, 0]]
   shop.products[1].standing_order = 5
-  expect candidates(shop, no_caps) fails TooFewTrays {
-    id: 1,
-    name: "roll",
-    needed: 3,
-    available: 2,
-  }
+  expect check_orders(shop) fails TooFewTrays { id: 1, name: "roll", needed: 3, available: 2 }
 }
 
 test "standing orders may fill the oven, but not overfill it" {
-  expect candidates(Bakery { ..corner_bakery(), oven_space: 1 }, no_caps) == [[0, 1, 0, 0]]
-  expect candidates(Bakery { ..corner_bakery(), oven_space: 0 }, no_caps) fails OvenTooSmall {
-    needed: 1,
-    available: 0,
-  }
+  var shop = Bakery { ..corner_bakery(), oven_space: 1 }
+  expect check_orders(shop) succeeds
+  expect candidates(shop, no_caps) == [[0, 1, 0, 0]]
+  shop.oven_space = 0
+  expect check_orders(shop) fails OvenTooSmall { needed: 1, available: 0 }
 }
