@@ -1,12 +1,12 @@
 // What becomes of the customers under one mix of trays, exactly.
 import big { Integer, power }
-import parallel
 import ./bakery { Bakery, Count, Crowd, Preference, ProductId, max_products }
 import ./counter { Fate, Group, Shelf }
 import ./crowd_odds
 import ./forecast
-import ./sequences { all_odds, members, members_of_crowds, over_sequences }
+import ./sequences { Measure, all_odds, members, members_of_crowds, over_sequences }
 import ./shelves { Shelves }
+import ./totals { Total }
 
 part proofs/customers
 
@@ -80,27 +80,23 @@ pub spec fn odds_for(preferences: [Preference], favorite: Int) -> Int {
 }
 
 // These are the groups' sizes among the first few customers of every crowd.
-pub spec fn are_sizes(bakery: Bakery, opening: Shelf, counted: Int, sizes: [Integer]) -> Bool {
-  sizes.size == group_count and every at, size in sizes {
-    size.value()
-      == members_of_crowds(bakery.crowds, bakery.preferences, opening, counted, group_at(at))
+pub spec fn are_sizes(bakery: Bakery, opening: Shelf, counted: Int, sizes: [Total]) -> Bool {
+  every size in sizes {
+    size.measure is :next_joins(group)
+      and size.amount.value()
+        == members_of_crowds(bakery.crowds, bakery.preferences, opening, counted, group)
   }
 }
 
-// The groups are numbered by favorite, and then by fate.
-const fates: [Fate; 4] = [:served, :switched, :short, :nothing]
-const group_count = 4 * max_products
-
-fn group_at(at: Int) -> Group {
-  require 0 <= at < group_count
-
-  Group { favorite: at / 4, fate: fates[at % 4] }
-}
-
-pub fn before_opening(bakery: Bakery, opening: Shelf) -> List<Integer> {
+pub fn before_opening(bakery: Bakery, opening: Shelf) -> List<Total> {
   claim are_sizes(bakery, opening, 0, result)
 
-  List.filled(group_count, Integer.from_int(0))
+  var measures = List<Measure>()
+  for favorite in 0..max_products {
+    for fate in Fate.all { measures.push(:next_joins(Group { favorite, fate })) }
+  }
+
+  totals.zeros(measures)
 }
 
 // Counts the next customer of every crowd that has one. `shelves` are those that they may find.
@@ -108,9 +104,9 @@ pub fn with_next(
   bakery: Bakery,
   opening: Shelf,
   counted: Count,
-  sizes: [Integer],
+  sizes: [Total],
   shelves: Shelves,
-) -> List<Integer> {
+) -> List<Total> {
   proved require are_sizes(bakery, opening, counted, sizes)
   proved require every group: Group {
     shelves.ahead(bakery.preferences, 0, :next_joins(group))
@@ -119,29 +115,23 @@ pub fn with_next(
 
   claim are_sizes(bakery, opening, counted + 1, result)
 
-  seen = shelves.for_next_customer(bakery.preferences)
-  joining =
-    parallel.filled_by(group_count, at => seen.total(bakery.preferences, :next_joins(group_at(at))))
-  prove every at, total in joining {
-    total.value() == over_sequences(bakery.preferences, opening, counted, :next_joins(group_at(at)))
-  }
-
   proof next_in_line(bakery, opening, counted)
-  preference_odds = bakery.total_preference_odds()
-  odds_of_more = bakery.odds_of_more_than(counted)
-  List.filled_by(
-    group_count,
-    at => sizes[at].mul_int(preference_odds).add(joining[at].mul_int(odds_of_more)),
-  )
+  seen = shelves.for_next_customer(bakery.preferences)
+  totals.with_shelves(sizes, bakery, seen, bakery.odds_of_more_than(counted))
 }
 
-pub fn at_closing(bakery: Bakery, opening: Shelf, sizes: [Integer]) -> Turnout {
+pub fn at_closing(bakery: Bakery, opening: Shelf, sizes: [Total]) -> Turnout {
   proved require are_sizes(bakery, opening, bakery.largest_crowd(), sizes)
   claim is_exact(bakery, opening, result), adds_up(bakery, result)
 
   by_favorite = List.filled_by(
     max_products,
-    id => Headcount(sizes[4 * id], sizes[4 * id + 1], sizes[4 * id + 2], sizes[4 * id + 3]),
+    favorite => Headcount(
+      served: totals.amount_of(sizes, :next_joins(Group { favorite, fate: :served })),
+      switched: totals.amount_of(sizes, :next_joins(Group { favorite, fate: :switched })),
+      short: totals.amount_of(sizes, :next_joins(Group { favorite, fate: :short })),
+      nothing: totals.amount_of(sizes, :next_joins(Group { favorite, fate: :nothing })),
+    ),
   )
 
   proof everyone_is_counted(bakery, opening)

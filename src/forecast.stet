@@ -1,6 +1,5 @@
 // What one mix of trays will do tomorrow, exactly.
 import big { Integer, power }
-import parallel
 import ./bakery { Bakery, Count, Crowd, Preference, ProductId }
 import ./counter { Shelf, Stock }
 import ./crowd_odds
@@ -9,6 +8,7 @@ import ./mixes { Mix }
 import ./ranking
 import ./sequences { Measure, all_odds, over_crowds, over_sequences }
 import ./shelves { Shelves }
+import ./totals { Total, amount_of }
 
 part proofs/forecast
 
@@ -118,13 +118,16 @@ fn outlooks_of(bakery: Bakery, mix: Mix, with_turnout: Bool) -> (List<Outlook>, 
     measures.extend([:sold(id, baked: mix[id] * product.tray_size), :left_over(id), :sold_out(id)])
   }
 
-  (totals, turnout) =
+  (closing, turnout) =
     totals_at_closing(bakery, mixes.opening_shelf(bakery, mix), measures, with_turnout)
-  outlooks = List.filled_by(bakery.products.size, id => Outlook {
-    baked: mix[id] * bakery.products[id].tray_size,
-    sold: totals[3 * id],
-    left_over: totals[3 * id + 1],
-    sell_out_chance: totals[3 * id + 2],
+  outlooks = List.filled_by(bakery.products.size, id => {
+    baked = mix[id] * bakery.products[id].tray_size
+    Outlook {
+      baked,
+      sold: amount_of(closing, :sold(id, baked)),
+      left_over: amount_of(closing, :left_over(id)),
+      sell_out_chance: amount_of(closing, :sold_out(id)),
+    }
   })
 
   (outlooks, turnout)
@@ -137,21 +140,23 @@ fn totals_at_closing(
   opening: Shelf,
   measures: [Measure],
   with_turnout: Bool,
-) -> (List<Integer>, Turnout?) {
-  claim result.0.size == measures.size
-  claim every at, measure in measures { result.0[at].value() == expected(bakery, opening, measure) }
+) -> (List<Total>, Turnout?) {
+  claim every total in result.0 {
+    total.amount.value() == expected(bakery, opening, total.measure)
+  }
+
   claim is_turnout(bakery, opening, result.1), (result.1 is not none) == with_turnout
 
   var people = customers.before_opening(bakery, opening)
   var shelves = Shelves(bakery, opening)
-  var totals = List.filled(measures.size, Integer.from_int(0))
-  add_closing(edit totals, measures, shelves, bakery.preferences, bakery.odds_of_crowd(0))
+  var closing =
+    totals.with_shelves(totals.zeros(measures), bakery, shelves, bakery.odds_of_crowd(0))
   proof next_crowd(bakery, opening, 0)
   for served in 0..bakery.largest_crowd() {
     invariant if with_turnout { customers.are_sizes(bakery, opening, served, people) }
-    invariant totals.size == measures.size
-    invariant every at, measure in measures {
-      totals[at].value() == over_crowds(bakery.crowds, bakery.preferences, opening, served, measure)
+    invariant every total in closing {
+      total.amount.value()
+        == over_crowds(bakery.crowds, bakery.preferences, opening, served, total.measure)
     }
 
     invariant every waiting: Count, measure: Measure {
@@ -167,37 +172,10 @@ fn totals_at_closing(
 
     proof next_crowd(bakery, opening, served + 1)
     shelves = shelves.after_customer(bakery.preferences)
-
-    // The shelves' weights have just grown by this factor, so the smaller crowds' must too.
-    totals = totals.map(total => total.mul_int(bakery.total_preference_odds()))
-    add_closing(
-      edit totals,
-      measures,
-      shelves,
-      bakery.preferences,
-      bakery.odds_of_crowd(served + 1),
-    )
+    closing = totals.with_shelves(closing, bakery, shelves, bakery.odds_of_crowd(served + 1))
   }
 
-  (totals, if with_turnout { customers.at_closing(bakery, opening, people) } else { none })
-}
-
-// Adds the mornings that end with these shelves, which have these odds of being the last.
-fn add_closing(
-  edit totals: [Integer],
-  measures: [Measure],
-  shelves: Shelves,
-  preferences: [Preference],
-  odds: Int,
-) {
-  require totals.size == measures.size
-  claim every at, measure in measures {
-    totals[at].value() == (old totals)[at].value() + odds * shelves.ahead(preferences, 0, measure)
-  }
-
-  if odds == 0 { return }
-  closing = parallel.map(measures, measure => shelves.total(preferences, measure))
-  for at, total in closing { totals[at] = totals[at].add(total.mul_int(odds)) }
+  (closing, if with_turnout { customers.at_closing(bakery, opening, people) } else { none })
 }
 
 fn profit(bakery: Bakery, mix: Mix, outlooks: [Outlook], denominator: Integer) -> Integer {
