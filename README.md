@@ -64,7 +64,7 @@ those who come for it find none, so some take their second choice.
 1. It lists the mixes that fit and keep within each `max_trays`, without trays that could never pay (src/tray_caps.stet, src/mixes.stet).
 2. It estimates their profits in floats, and drops those that lose by more than rounding could explain (src/shortlist.stet, src/averages.stet). That takes a table of every shelf (src/full_table.stet), or of just those that bulk buyers could reach (src/sparse_table.stet), whichever looks better (src/layouts.stet).
 3. Of mixes that tie because some products only differ in name, it keeps the one that wins the tie (src/swaps.stet). If more than four are left, it forecasts the four most promising, and drops those that couldn't match the best of these even if each product had the counter to itself (src/ceilings.stet, src/planner.stet).
-4. For each that's left, it follows the shelf through every sequence of customers, merging equal shelves, in integers of any size (src/shelves.stet, src/forecast.stet). The same walk counts the customers (src/customers.stet). The best of these is printed.
+4. For each that's left, it follows the shelf through every sequence of customers, merging equal shelves, in integers of any size (src/shelves.stet, src/forecast.stet, src/stocktake.stet). The same walk counts the customers (src/customers.stet). The best of these is printed.
 
 Steps 2 and 4 take groups of products separately if no second choice links them, such as two rolls
 and two sonhos (src/aisles.stet). That makes them far quicker.

@@ -6,7 +6,7 @@ import ./crowd_odds
 import ./forecast
 import ./sequences { Measure, all_odds, members, members_of_crowds, over_sequences }
 import ./shelves { Shelves }
-import ./totals { Total }
+import ./totals { Total, amount_of }
 
 part proofs/customers
 
@@ -79,64 +79,58 @@ pub spec fn odds_for(preferences: [Preference], favorite: Int) -> Int {
   preferences.sum(each => if each.favorite == favorite { Int(each.odds) } else { 0 })
 }
 
-// These are the groups' sizes among the first few customers of every crowd.
-pub spec fn are_sizes(bakery: Bakery, opening: Shelf, counted: Int, sizes: [Total]) -> Bool {
-  every size in sizes {
+// The size of each group among the first few customers of every crowd.
+pub type Census {
+  sizes: List<Total>,
+  pub readonly bakery: read Bakery,
+  pub readonly opening: ProofOnly<Shelf>,
+  pub readonly counted: Count,  // customers of each crowd
+}
+  claim every size in @sizes {
     size.measure is :next_joins(group)
       and size.amount.value()
-        == members_of_crowds(bakery.crowds, bakery.preferences, opening, counted, group)
+        == members_of_crowds(@bakery.crowds, @bakery.preferences, @opening, @counted, group)
   }
-}
 
-pub fn before_opening(bakery: Bakery, opening: Shelf) -> List<Total> {
-  claim are_sizes(bakery, opening, 0, result)
+pub fn Census.new(bakery: Bakery, opening: ProofOnly<Shelf>) -> Census {
+  claim result.bakery == bakery, result.opening == opening, result.counted == 0
 
   var measures = List<Measure>()
   for favorite in 0..max_products {
     for fate in Fate.all { measures.push(:next_joins(Group { favorite, fate })) }
   }
 
-  totals.zeros(measures)
+  Census { sizes: totals.zeros(measures), bakery, opening, counted: 0 }
 }
 
 // Counts the next customer of every crowd that has one. `shelves` are those that they may find.
-pub fn with_next(
-  bakery: Bakery,
-  opening: Shelf,
-  counted: Count,
-  sizes: [Total],
-  shelves: Shelves,
-) -> List<Total> {
-  proved require are_sizes(bakery, opening, counted, sizes)
-  proved require every group: Group {
-    shelves.ahead(bakery.preferences, 0, :next_joins(group))
-      == over_sequences(bakery.preferences, opening, counted, :next_joins(group))
-  }
+pub fn Census.count_customer(edit self, shelves: Shelves) {
+  proved require @counted < @bakery.largest_crowd(), shelves.are_after(@bakery, @opening, @counted)
+  claim @counted == old @counted + 1, @bakery == old @bakery, @opening == old @opening
 
-  claim are_sizes(bakery, opening, counted + 1, result)
-
-  proof next_in_line(bakery, opening, counted)
-  seen = shelves.for_next_customer(bakery.preferences)
-  totals.with_shelves(sizes, bakery, seen, bakery.odds_of_more_than(counted))
+  proof next_in_line(@bakery, @opening, @counted)
+  seen = shelves.for_next_customer(@bakery.preferences)
+  @sizes = totals.with_shelves(@sizes, @bakery, seen, @bakery.odds_of_more_than(@counted))
+  @counted += 1
 }
 
-pub fn at_closing(bakery: Bakery, opening: Shelf, sizes: [Total]) -> Turnout {
-  proved require are_sizes(bakery, opening, bakery.largest_crowd(), sizes)
-  claim is_exact(bakery, opening, result), adds_up(bakery, result)
+pub fn Census.turnout(self) -> Turnout {
+  proved require @counted == @bakery.largest_crowd()
+  claim is_exact(@bakery, @opening, result), adds_up(@bakery, result)
 
   by_favorite = List.filled_by(
     max_products,
     favorite => Headcount(
-      served: totals.amount_of(sizes, :next_joins(Group { favorite, fate: :served })),
-      switched: totals.amount_of(sizes, :next_joins(Group { favorite, fate: :switched })),
-      short: totals.amount_of(sizes, :next_joins(Group { favorite, fate: :short })),
-      nothing: totals.amount_of(sizes, :next_joins(Group { favorite, fate: :nothing })),
+      served: amount_of(@sizes, :next_joins(Group { favorite, fate: :served })),
+      switched: amount_of(@sizes, :next_joins(Group { favorite, fate: :switched })),
+      short: amount_of(@sizes, :next_joins(Group { favorite, fate: :short })),
+      nothing: amount_of(@sizes, :next_joins(Group { favorite, fate: :nothing })),
     ),
   )
 
-  proof everyone_is_counted(bakery, opening)
-  prove every id, count in by_favorite { count.is_right(bakery, opening, id) }
-  prove every id, count in by_favorite { count.came.value() == came_for(bakery, opening, id) }
+  proof everyone_is_counted(@bakery, @opening)
+  prove every id, count in by_favorite { count.is_right(@bakery, @opening, id) }
+  prove every id, count in by_favorite { count.came.value() == came_for(@bakery, @opening, id) }
   Turnout { everyone: total_of(by_favorite), by_favorite }
 }
 

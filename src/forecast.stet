@@ -3,12 +3,12 @@ import big { Integer, power }
 import ./bakery { Bakery, Count, Crowd, Preference, ProductId }
 import ./counter { Shelf, Stock }
 import ./crowd_odds
-import ./customers { Turnout }
+import ./customers { Census, Turnout }
 import ./mixes { Mix }
 import ./ranking
 import ./sequences { Measure, all_odds, over_crowds, over_sequences }
 import ./shelves { Shelves }
-import ./totals { Total, amount_of }
+import ./stocktake { Outlook, Stocktake }
 
 part proofs/forecast
 
@@ -20,13 +20,6 @@ pub data Forecast {
   profit_cents: Integer,
   turnout: Turnout?,  // if it was asked for
   denominator: Integer,
-}
-
-pub data Outlook {
-  baked: Stock,
-  sold: Integer,  // including the standing order
-  left_over: Integer,
-  sell_out_chance: Integer,
 }
 
 // The weight of all possible mornings together.
@@ -89,7 +82,7 @@ pub fn of_mix(bakery: Bakery, mix: Mix, with_turnout: Bool = false) -> Forecast 
   claim (result.turnout is not none) == with_turnout
 
   denominator = common_denominator(bakery)
-  (outlooks, turnout) = outlooks_of(bakery, mix, with_turnout)
+  (outlooks, turnout) = figures_of(bakery, mix, with_turnout)
   proof exact_outlooks_balance(bakery, mix, outlooks)
   Forecast {
     mix,
@@ -100,82 +93,55 @@ pub fn of_mix(bakery: Bakery, mix: Mix, with_turnout: Bool = false) -> Forecast 
   }
 }
 
-fn common_denominator(bakery: Bakery) -> Integer {
-  claim result.value() == all_mornings(bakery), result.value() > 0
-
-  all_sequences = Integer.from_int(bakery.total_preference_odds()).pow(bakery.largest_crowd())
-  all_sequences.mul_int(bakery.total_crowd_odds())
-}
-
-fn outlooks_of(bakery: Bakery, mix: Mix, with_turnout: Bool) -> (List<Outlook>, Turnout?) {
+fn figures_of(bakery: Bakery, mix: Mix, with_turnout: Bool) -> (List<Outlook>, Turnout?) {
   require mixes.covers_orders(bakery, mix)
   claim are_exact(bakery, mix, result.0)
   claim is_turnout(bakery, mixes.on_sale(bakery, mix), result.1),
     (result.1 is not none) == with_turnout
 
-  var measures = List<Measure>()
-  for id, product in bakery.products {
-    measures.extend([:sold(id, baked: mix[id] * product.tray_size), :left_over(id), :sold_out(id)])
+  var stocktake = Stocktake(bakery, mix)
+  var census: Census? = none
+  if with_turnout {
+    census = Census(bakery, proof_only(mixes.on_sale(bakery, mix)))
   }
 
-  (closing, turnout) =
-    totals_at_closing(bakery, mixes.opening_shelf(bakery, mix), measures, with_turnout)
-  outlooks = List.filled_by(bakery.products.size, id => {
-    baked = mix[id] * bakery.products[id].tray_size
-    Outlook {
-      baked,
-      sold: amount_of(closing, :sold(id, baked)),
-      left_over: amount_of(closing, :left_over(id)),
-      sell_out_chance: amount_of(closing, :sold_out(id)),
-    }
-  })
-
-  (outlooks, turnout)
+  follow_customers(bakery, mix, edit stocktake, edit census)
+  (stocktake.outlooks(), census.map(people => people.turnout()))
 }
 
-// Returns each measure's expected value at closing time, over the common denominator. Each crowd is
-// the start of the larger ones, so one walk serves them all, and the turnout too.
-fn totals_at_closing(
-  bakery: Bakery,
-  opening: Shelf,
-  measures: [Measure],
-  with_turnout: Bool,
-) -> (List<Total>, Turnout?) {
-  claim every total in result.0 {
-    total.amount.value() == expected(bakery, opening, total.measure)
-  }
+// Follows the shelves through the largest crowd. Each crowd is the start of the larger ones, so one
+// walk serves them all. It takes most of a forecast's time, so a census doesn't get one of its own.
+fn follow_customers(bakery: Bakery, mix: Mix, edit stocktake: Stocktake, edit census: Census?) {
+  require mixes.covers_orders(bakery, mix)
+  proved require have_counted(bakery, mix, stocktake, 0, census, 0)
+  claim have_counted(
+    bakery,
+    mix,
+    stocktake,
+    bakery.largest_crowd() + 1,
+    census,
+    bakery.largest_crowd(),
+  )
+  claim (census is none) == (old census is none)
 
-  claim is_turnout(bakery, opening, result.1), (result.1 is not none) == with_turnout
-
-  var people = customers.before_opening(bakery, opening)
-  var shelves = Shelves(bakery, opening)
-  var closing =
-    totals.with_shelves(totals.zeros(measures), bakery, shelves, bakery.odds_of_crowd(0))
-  proof next_crowd(bakery, opening, 0)
+  var shelves = Shelves(bakery, mixes.opening_shelf(bakery, mix))
+  stocktake.count_crowd(shelves)
   for served in 0..bakery.largest_crowd() {
-    invariant if with_turnout { customers.are_sizes(bakery, opening, served, people) }
-    invariant every total in closing {
-      total.amount.value()
-        == over_crowds(bakery.crowds, bakery.preferences, opening, served, total.measure)
-    }
+    invariant shelves.are_after(bakery, mixes.on_sale(bakery, mix), served)
+    invariant have_counted(bakery, mix, stocktake, served + 1, census, served)
+    invariant (census is none) == (old census is none)
 
-    invariant every waiting: Count, measure: Measure {
-      if served + waiting <= bakery.largest_crowd() {
-        shelves.ahead(bakery.preferences, waiting, measure)
-          == over_sequences(bakery.preferences, opening, served + waiting, measure)
-      }
-    }
-
-    if with_turnout {
-      people = customers.with_next(bakery, opening, served, people, shelves)
-    }
-
-    proof next_crowd(bakery, opening, served + 1)
+    if edit census is some(people) { people.count_customer(shelves) }
     shelves = shelves.after_customer(bakery.preferences)
-    closing = totals.with_shelves(closing, bakery, shelves, bakery.odds_of_crowd(served + 1))
+    stocktake.count_crowd(shelves)
   }
+}
 
-  (closing, if with_turnout { customers.at_closing(bakery, opening, people) } else { none })
+fn common_denominator(bakery: Bakery) -> Integer {
+  claim result.value() == all_mornings(bakery), result.value() > 0
+
+  all_sequences = Integer.from_int(bakery.total_preference_odds()).pow(bakery.largest_crowd())
+  all_sequences.mul_int(bakery.total_crowd_odds())
 }
 
 fn profit(bakery: Bakery, mix: Mix, outlooks: [Outlook], denominator: Integer) -> Integer {

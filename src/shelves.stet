@@ -21,6 +21,16 @@ pub spec fn Shelves.ahead(self, preferences: [Preference], waiting: Int, measure
   shelves.ahead(preferences, waiting, measure)
 }
 
+// These are the shelves that the first few customers may leave, as far as any crowd could tell.
+pub spec fn Shelves.are_after(self, bakery: Bakery, opening: Shelf, served: Int) -> Bool {
+  every waiting: Count, measure: Measure {
+    if served + waiting <= bakery.largest_crowd() {
+      @ahead(bakery.preferences, waiting, measure)
+        == over_sequences(bakery.preferences, opening, served + waiting, measure)
+    }
+  }
+}
+
 pub fn Shelves.new(bakery: Bakery, opening: Shelf) -> Shelves {
   claim every waiting: Count, measure: Measure {
     result.ahead(bakery.preferences, waiting, measure)

@@ -1,5 +1,24 @@
 part of forecast
 
+// Both are about this mix, and have got this far.
+spec fn have_counted(
+  bakery: Bakery,
+  mix: Mix,
+  stocktake: Stocktake,
+  next_crowd: Int,
+  census: Census?,
+  customers: Int,
+) -> Bool {
+  stocktake.bakery == bakery
+    and stocktake.mix == mix
+    and stocktake.next_crowd == next_crowd
+    and if census is some(people) {
+      people.bakery == bakery
+        and people.opening == mixes.on_sale(bakery, mix)
+        and people.counted == customers
+    }
+}
+
 // Letting one more customer in scales the smaller crowds, and adds those of just that size.
 pub proof fn next_crowd(bakery: Bakery, opening: Shelf, longest: Count) {
   claim every measure: Measure {
