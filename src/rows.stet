@@ -10,16 +10,14 @@ import ./counter {
 }
 import ./naturals { Factor, Naturals }
 import ./sequences { Measure, after_visit, led_by, over_sequences }
+import ./widths { Width }
 
 part proofs/rows
 
 // With fewer rows than this, listing their moves on several threads isn't worth the merging.
 const rows_for_threads = 1000
 
-pub type Rows {
-  rows: List<Row>,
-  all_sequences: Integer,  // All the weights add up to this, so it says how wide they need to be.
-}
+pub type Rows { rows: List<Row>, width: Width }
 
 // The shelves that are like `first`, but with from `lowest` up to `end()` of the first product.
 data Row { first: Shelf, lowest: Stock, weights: Naturals }
@@ -47,7 +45,7 @@ pub fn Rows.new(opening: Shelf) -> Rows {
 
   Rows {
     rows: [Row { first: with_stock(opening, 0), lowest: opening[0], weights: Naturals.one() }],
-    all_sequences: Integer.from_int(1),
+    width: Width(),
   }
 }
 
@@ -58,10 +56,11 @@ pub fn Rows.after_customer(self, preferences: [Preference]) -> Rows {
   }
 
   moves = all_moves(@rows, preferences)
-  all_sequences = @all_sequences.mul_int(preferences.sum(each => Int(each.odds)))
-  width = all_sequences.magnitude.limbs.size
-  var rows =
-    parallel.filled_by(moves.size, at => gather(moves.key_at(at), moves.value_at(at), width))
+  width = @width.after_customer(preferences)
+  var rows = parallel.filled_by(
+    moves.size,
+    at => gather(moves.key_at(at), moves.value_at(at), width.of_weight()),
+  )
   prove every waiting: Count, measure: Measure {
     rows_ahead(rows, preferences, waiting, measure)
       == all_ahead(moves, preferences, waiting, measure)
@@ -69,7 +68,7 @@ pub fn Rows.after_customer(self, preferences: [Preference]) -> Rows {
 
   // Rows that are near each other in order move to the same few rows, which stay in the cache.
   rows.sort_by(row => (row.first[3], row.first[2], row.first[1]))
-  Rows { rows, all_sequences }
+  Rows { rows, width }
 }
 
 fn all_moves(rows: [Row], preferences: [Preference]) -> Moves {
@@ -292,7 +291,7 @@ pub fn Rows.for_next_customer(self, preferences: [Preference]) -> Rows {
 
   most = counter.most_taken(preferences)
   rows = parallel.map(@rows, row => row.up_to(most, preferences))
-  Rows { rows, all_sequences: @all_sequences }
+  Rows { rows, width: @width }
 }
 
 fn Row.up_to(self, most: Basket, preferences: [Preference]) -> Row {
@@ -325,7 +324,7 @@ fn Row.up_to(self, most: Basket, preferences: [Preference]) -> Row {
 pub fn Rows.total(self, preferences: [Preference], measure: Measure) -> Integer {
   claim result.value() == @ahead(preferences, 0, measure)
 
-  var total = Naturals.zeros(1, @all_sequences.magnitude.limbs.size + 1)
+  var total = Naturals.zeros(1, @width.of_total())
   for row in @rows {
     spec before = total.value(0)
     for stock in row.lowest..row.end() {

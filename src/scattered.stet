@@ -4,14 +4,12 @@ import ./bakery { Count, Preference }
 import ./counter { Group, Outcome, Shelf, are_outcomes, basket_of, without }
 import ./naturals { Factor, Naturals }
 import ./sequences { Measure, over_sequences }
+import ./widths { Width }
 
 part proofs/scattered
 
 // Each weight is a list of one number.
-pub type Scattered {
-  weights: Map<Shelf, Naturals>,
-  all_sequences: Integer,  // All the weights add up to this, so it says how wide they need to be.
-}
+pub type Scattered { weights: Map<Shelf, Naturals>, width: Width }
 
 // What `over_sequences` gives for the customers still to come, from all these shelves at once.
 pub spec fn Scattered.ahead(
@@ -40,7 +38,7 @@ pub fn Scattered.new(opening: Shelf) -> Scattered {
       == over_sequences(preferences, opening, waiting, measure)
   }
 
-  var shelves = Scattered { weights: Map(), all_sequences: Integer.from_int(1) }
+  var shelves = Scattered { weights: Map(), width: Width() }
   shelves.add(opening, Naturals.one(), 1)
   shelves
 }
@@ -52,7 +50,7 @@ inline fn Scattered.add(edit self, shelf: Shelf, weight: Naturals, factor: Facto
         + factor * weight.value(0) * over_sequences(preferences, shelf, waiting, measure)
   }
 
-  width = @all_sequences.magnitude.limbs.size
+  width = @width.of_weight()
   spec before = @weights
   @weights.get_or_insert_by(shelf, () => Naturals.zeros(1, width)).add(0, weight, 0, factor)
   prove every preferences: List<Preference>, waiting: Count, measure: Measure {
@@ -68,8 +66,7 @@ pub fn Scattered.after_customer(self, preferences: [Preference]) -> Scattered {
     result.ahead(preferences, waiting, measure) == @ahead(preferences, waiting + 1, measure)
   }
 
-  all_sequences = @all_sequences.mul_int(preferences.sum(each => Int(each.odds)))
-  var next = Scattered { weights: Map(), all_sequences }
+  var next = Scattered { weights: Map(), width: @width.after_customer(preferences) }
   most = counter.most_taken(preferences)
   var known = Map<Shelf, List<Outcome>>()  // by what one customer can see of a shelf
   for shelf, weight in @weights {
@@ -124,7 +121,7 @@ pub fn Scattered.for_next_customer(self, preferences: [Preference]) -> Scattered
   }
 
   most = counter.most_taken(preferences)
-  var merged = Scattered { weights: Map(), all_sequences: @all_sequences }
+  var merged = Scattered { weights: Map(), width: @width }
   for shelf, weight in @weights {
     invariant every group: Group {
       merged.ahead(preferences, 0, :next_joins(group))
@@ -144,7 +141,7 @@ pub fn Scattered.for_next_customer(self, preferences: [Preference]) -> Scattered
 pub fn Scattered.total(self, preferences: [Preference], measure: Measure) -> Integer {
   claim result.value() == @ahead(preferences, 0, measure)
 
-  var total = Naturals.zeros(1, @all_sequences.magnitude.limbs.size + 1)
+  var total = Naturals.zeros(1, @width.of_total())
   for shelf, weight in @weights {
     invariant total.size == 1,
       total.value(0) + ahead_of(_rest.entry_list(), preferences, 0, measure)
