@@ -17,7 +17,10 @@ type Swap = [ProductId; max_products]
     and it[1] != it[3]
     and it[2] != it[3]
 
-// Drops each mix that's just an earlier one with its products swapped.
+// Drops each mix that's just another with its products swapped, and would lose the tie to it.
+//
+// It goes through them in the order that settles ties, so that the winner is kept before the mixes
+// that it beats come up.
 pub fn distinct(bakery: Bakery, contenders: [Mix]) -> List<Mix> {
   proved require every mix in contenders { is_allowed(bakery, mix) }
   claim every mix in result { contenders.has(mix) }
@@ -27,9 +30,10 @@ pub fn distinct(bakery: Bakery, contenders: [Mix]) -> List<Mix> {
 
   swaps = all_swaps().filter(swap => changes_nothing(bakery, swap))
   var kept = Set<Mix>()
-  for done, mix in contenders {
+  winners_first = contenders.sorted()
+  for done, mix in winners_first {
     invariant every each in kept.keys() { contenders.has(each) }
-    invariant every each in contenders[..done] {
+    invariant every each in winners_first[..done] {
       any other in kept.keys() { is_no_worse(bakery, other, each) }
     }
 
@@ -44,10 +48,20 @@ pub fn distinct(bakery: Bakery, contenders: [Mix]) -> List<Mix> {
   kept.keys()
 }
 
+// Tries every choice of four products, and keeps the 24 that have each just once.
 fn all_swaps() -> List<Swap> {
-  List
-    .filled_by(256, code => Swap.of([code % 4, code / 4 % 4, code / 16 % 4, code / 64]))
-    .filter_map(swap => swap)
+  var swaps = List<Swap>()
+  for first in 0..max_products {
+    for second in 0..max_products {
+      for third in 0..max_products {
+        for fourth in 0..max_products {
+          if Swap.of([first, second, third, fourth]) is some(swap) { swaps.push(swap) }
+        }
+      }
+    }
+  }
+
+  swaps
 }
 
 fn swapped(mix: Mix, swap: Swap) -> Mix { [mix[swap[0]], mix[swap[1]], mix[swap[2]], mix[swap[3]]] }
@@ -70,6 +84,9 @@ fn changes_nothing(bakery: Bakery, swap: Swap) -> Bool {
 }
 
 // All that a product's profit and oven space depend on.
+//
+// `max_trays` isn't here, since it only decides which mixes are allowed. A swap may lead to a mix
+// that's over a limit, but `distinct` only drops a mix for another contender, which is allowed.
 fn terms_of(bakery: Bakery, id: ProductId) -> [Int; 5]? {
   product = try bakery.products.get(id)
   [

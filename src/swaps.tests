@@ -2,11 +2,17 @@ import ./model
 import ./planner
 import ./samples { Sketch, party }
 
+test "every way to swap the products is tried once" {
+  swaps = all_swaps()
+  expect swaps.size == 4 * 3 * 2 and Set.of(swaps).size == swaps.size
+}
+
 test "of the mixes that only differ by a swap, the one that wins the tie is kept" {
   // Each product's customers would take the next, so the products can only be rotated.
   tied: List<Mix> = [[5, 5, 5, 6], [5, 5, 6, 5], [5, 5, 6, 6], [5, 6, 5, 6], [6, 5, 5, 6]]
   var shop = party()
   expect distinct(shop, tied) == [[5, 5, 5, 6], [5, 5, 6, 6], [5, 6, 5, 6]]
+  expect distinct(shop, tied.reversed()) == distinct(shop, tied)
 
   match each(0..7) {
     0 => shop.products[3].price = 1.51
