@@ -44,7 +44,13 @@ pub fn of(bakery: Bakery) -> Aisles {
 
 // Returns how many aisles have an earlier first product than this.
 fn rank(firsts: Aisles, first: ProductId) -> ProductId {
-  Int(first > 0) + Int(first > 1 and firsts[1] == 1) + Int(first > 2 and firsts[2] == 2)
+  var earlier: ProductId = 0
+  for id in 0..first {
+    is_first_in_its_aisle = firsts[id] == id
+    if is_first_in_its_aisle { earlier += 1 }
+  }
+
+  earlier
 }
 
 pub fn count(aisles: Aisles) -> Int {

@@ -3,6 +3,7 @@ import ./bakery { Bakery }
 import ./counter { Shelf }
 import ./estimates
 import ./full_table
+import ./machine { cores }
 import ./sparse_table
 
 // These are measured times, where updating one cell of a full table for one customer takes 1.
@@ -18,7 +19,6 @@ const cells_per_shelf = 12.0
 
 // A sparse table with this many shelves takes about 20 MB, and isn't worth halving.
 const small_batch = 2e5
-const cores = 4
 
 // The openings from each cut up to the next share a table.
 pub data Layout { is_sparse: Bool, cuts: List<Size> }

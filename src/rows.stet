@@ -8,6 +8,7 @@ import ./bakery { Count, Preference, max_quantity }
 import ./counter {
   Basket, Group, Items, Outcome, Shelf, Stock, basket_of, stocked, with_stock, without,
 }
+import ./machine { cores }
 import ./naturals { Factor, Naturals }
 import ./sequences { Measure, after_visit, led_by, over_sequences }
 import ./widths { Width }
@@ -81,20 +82,17 @@ fn all_moves(rows: [Row], preferences: [Preference]) -> Moves {
 
   if rows.size < rows_for_threads { return moves_from(rows, preferences) }
 
-  half = rows.size / 2
-  quarters = [
-    rows[..half / 2],
-    rows[half / 2..half],
-    rows[half..half + half / 2],
-    rows[half + half / 2..],
-  ]
-  var shares = parallel.map(quarters, quarter => moves_from(quarter, preferences))
+  var shares = parallel.filled_by(cores, core => {
+    moves_from(rows[share_start(rows, core)..share_start(rows, core + 1)], preferences)
+  })
+
   var moves = shares.remove(0)
-  add_all(edit moves, shares.remove(0))
-  add_all(edit moves, shares.remove(0))
-  add_all(edit moves, shares.remove(0))
+  for share in take shares { add_all(edit moves, share) }
   moves
 }
+
+// Each core takes an equal share of the rows, in order.
+fn share_start(rows: [Row], core: Int) -> Size { rows.size * core / cores }
 
 fn add_all(edit moves: Moves, take others: Moves) {
   from others
