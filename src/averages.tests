@@ -1,4 +1,3 @@
-import ./mixes
 import ./samples { Sketch }
 
 test "sparse tables give the full one's estimates, wherever the batches are cut" (
@@ -6,7 +5,7 @@ test "sparse tables give the full one's estimates, wherever the batches are cut"
   positions: List<u8>,
 ) {
   shop = sketch.build()
-  openings = mixes.candidates(shop, samples.no_caps).map(mix => mixes.opening_shelf(shop, mix))
+  openings = samples.all_openings(shop)
   cuts = ([0, openings.size] + positions.map(at => Int(at) % openings.size)).sorted()
   full = in_batches(shop, openings, Layout { is_sparse: false, cuts: [0, openings.size] })
   sparse = in_batches(shop, openings, Layout { is_sparse: true, cuts: cuts.map(at => Size(at)) })

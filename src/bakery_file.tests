@@ -1,3 +1,4 @@
+import ./sample_files { file_of }
 import ./samples { OneToFour, Sketch }
 
 const valid = """
@@ -131,7 +132,7 @@ test "the long form of a file is read as the same bakery as the short one" (
 ) {
   short = sketch.build()
   long = samples.with_split_odds(short, factor, cuts)
-  expect parse(samples.file_of(long)) == parse(samples.file_of(short))
+  expect parse(file_of(long)) == parse(file_of(short))
 }
 
 test "a mistake names its entry's place in the file, whatever is repeated before it" {

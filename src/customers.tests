@@ -26,7 +26,7 @@ test "a turnout equals the model's" (sketch: Sketch, extra_trays: [samples.UpToT
 
   plan = forecast.of_mix(shop, mix, with_turnout: true)
   turnout = plan.turnout else panic("it was asked for")
-  by_model = model.expected(shop, [mix[0], mix[1], mix[2], mix[3]])
+  by_model = model.expected(shop, samples.for_model(mix))
   expect plan.denominator.to_int() == by_model.mornings
   for id, count in turnout.by_favorite { expect count.figures() == by_model.people[id][..] }
   for column, figure in turnout.everyone.figures() {

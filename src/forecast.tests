@@ -34,7 +34,7 @@ test "a forecast equals the model's" (sketch: Sketch, extra_trays: [samples.UpTo
   for id in 0..shop.products.size { mix[id] += extra_trays[id] }
 
   forecast = of_mix(shop, mix)
-  expected = model.expected(shop, [mix[0], mix[1], mix[2], mix[3]])
+  expected = model.expected(shop, samples.for_model(mix))
   expect forecast.denominator.to_int() == expected.mornings
   expect forecast.profit_cents.to_int() == expected.profit_cents
   for id, product in shop.products {

@@ -1,18 +1,14 @@
 import ./bakery { Crowd, Quantity }
-import ./model
 import ./samples { Sketch }
 
 // The bakery has one crowd.
 fn expect_model_takings(shop: Bakery) {
-  customers = shop.largest_crowd()
-  candidates = mixes.candidates(shop, samples.no_caps)
-  var table = FullTable(shop, candidates.map(mix => mixes.opening_shelf(shop, mix)))
-  for _ in 0..customers { table.add_customer() }
+  var table = FullTable(shop, samples.all_openings(shop))
+  for _ in 0..shop.largest_crowd() { table.add_customer() }
 
-  for mix in candidates {
-    cents = model.counter_cents(shop, [mix[0], mix[1], mix[2], mix[3]])
-    error = table.cents_at(table.position(mixes.opening_shelf(shop, mix))) - cents
-    expect error.abs() <= cents * F64(16 * customers) * F64.epsilon()
+  for mix in samples.all_mixes(shop) {
+    estimate = table.cents_at(table.position(mixes.opening_shelf(shop, mix)))
+    estimates.expect_near_model(estimate, shop, mix)
   }
 }
 

@@ -84,8 +84,7 @@ test "a difference that's too small for a float still decides" {
 
 test "the recommendation is the best of every mix that the model tries" (sketch: Sketch) {
   shop = sketch.build()
-  mix = recommend(shop).mix
-  expect [Int(mix[0]), mix[1], mix[2], mix[3]] == model.best_mix(shop)
+  expect samples.for_model(recommend(shop).mix) == model.best_mix(shop)
 }
 
 // The oven is roomy, so that it's the limits that bind. They may be too low for a standing order.
@@ -103,8 +102,7 @@ test "under any limits, the recommendation is the model's, or there's no mix to 
     return
   }
 
-  mix = recommend(shop).mix
-  expect [Int(mix[0]), mix[1], mix[2], mix[3]] == model.best_mix(shop)
+  expect samples.for_model(recommend(shop).mix) == model.best_mix(shop)
 }
 
 // These mornings are too long for the model, and roomy enough for the tray caps to matter.
@@ -113,14 +111,14 @@ test "the shortcuts lose nothing against forecasting every mix" (sketch: Sketch)
   shop.oven_space += 3
   for edit crowd in shop.crowds { crowd.customers = crowd.customers * 2 + 1 }
 
-  forecasts = mixes.candidates(shop, samples.no_caps).map(mix => forecast.of_mix(shop, mix))
+  forecasts = samples.all_mixes(shop).map(mix => forecast.of_mix(shop, mix))
   expect recommend(shop) == best_of(shop, forecasts)
 }
 
 test "the ceilings lose nothing when every mix is a contender" (sketch: Sketch) {
   var shop = sketch.build()
   shop.oven_space += 2
-  candidates = mixes.candidates(shop, samples.no_caps)
+  candidates = samples.all_mixes(shop)
   expect best_contender(shop, candidates, true) == best_forecast(shop, candidates, true)
 }
 
@@ -129,8 +127,7 @@ test "a mix whose ceiling only equals the leader's profit may still win the tie"
   var shop = Bakery { ..corner_bakery(), oven_space: 2, products: plain_products() }
   shop.crowds = [Crowd { customers: 0, odds: 1 }]
   for edit product in shop.products { product.tray_cost = 0 }
-  expect best_contender(shop, mixes.candidates(shop, samples.no_caps).reversed(), false).mix
-    == [0; 4]
+  expect best_contender(shop, samples.all_mixes(shop).reversed(), false).mix == [0; 4]
 }
 
 // The proofs say nothing of a run that panics, as it would if an amount didn't fit its scale.
@@ -148,7 +145,7 @@ test "the best mix is found however large or lopsided the numbers are" (
   for at, edit crowd in shop.crowds { crowd.odds = odds[at] }
   for at, edit preference in shop.preferences { preference.odds = odds[3 + at] }
 
-  forecasts = mixes.candidates(shop, samples.no_caps).map(mix => forecast.of_mix(shop, mix))
+  forecasts = samples.all_mixes(shop).map(mix => forecast.of_mix(shop, mix))
   expect recommend(shop) == best_of(shop, forecasts)
 }
 

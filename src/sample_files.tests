@@ -1,5 +1,6 @@
-// Bakery files that several tests of the whole command share, and a way to vary them. samples.tests
-// has the bakeries that tests give straight to the code.
+// Bakeries as the baker would write them, and ways to write and vary such a file. samples.tests has
+// those that tests give straight to the code.
+import ./bakery { Bakery }
 
 // The morning that forecast.tests works out by hand.
 pub const corner = """
@@ -28,4 +29,38 @@ pub fn with_max_trays(file: Str, limits: [(Str, Str)]) -> Text {
   }
 
   changed
+}
+
+// Writes a bakery out as its baker would.
+pub fn file_of(bakery: Bakery) -> Text {
+  products = bakery.products.map(product => {
+    limit = if product.max_trays < 1_000_000_000 {
+      ", \"max_trays\": {product.max_trays}"
+    } else {
+      ""
+    }
+
+    """
+      \{"name": "{product.name}", "tray_size": {product.tray_size}, "price": {product.price},
+       "tray_space": {product.tray_space}, "tray_cost": {product.tray_cost},
+       "standing_order": {product.standing_order}{limit}}
+      """
+  })
+
+  crowds = bakery.crowds.map(crowd => "\{\"customers\": {crowd.customers}, \"odds\": {crowd.odds}}")
+  preferences = bakery.preferences.map(preference => {
+    favorite = bakery.products[preference.favorite].name
+    second = preference.second_choice.map(
+      id => "\"{bakery.products[id].name}\", \"second_quantity\": {preference.second_quantity}"
+    )
+    """
+      \{"favorite": "{favorite}", "quantity": {preference.quantity},
+       "second_choice": {second else "null"}, "odds": {preference.odds}}
+      """
+  })
+
+  """
+    \{"oven_space": {bakery.oven_space}, "products": [{products.join(", ")}],
+     "crowds": [{crowds.join(", ")}], "preferences": [{preferences.join(", ")}]}
+    """
 }

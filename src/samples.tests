@@ -1,9 +1,10 @@
-// Bakeries for the tests: one to work out by hand, and small generated ones.
+// What the tests give to the code: two fixed bakeries, sketches of small generated ones, and a
+// bakery's mixes. sample_files.tests has bakeries as the baker would write them.
 import ./bakery { Bakery, Crowd, Money, Preference, Product }
+import ./counter { Shelf }
 import ./mixes { Mix }
 
-// Tray caps that leave it to the oven.
-pub const no_caps: Mix = [1_000_000_000; 4]
+// ## Fixed bakeries
 
 // One or two customers, who mostly want cheese bread. Some would settle for a roll.
 pub fn corner_bakery() -> Bakery {
@@ -38,6 +39,8 @@ pub fn party() -> Bakery {
     }),
   }
 }
+
+// ## Generated bakeries
 
 // The numbers are small, so that a test can try every mix on every sequence of customers, and so
 // that sell-outs and ties are common.
@@ -146,36 +149,16 @@ pub fn with_split_odds(bakery: Bakery, factor: OneToFour, cuts: [(u8, u8)]) -> B
   Bakery { ..bakery, preferences }
 }
 
-// Writes a bakery out as its baker would.
-pub fn file_of(bakery: Bakery) -> Text {
-  products = bakery.products.map(product => {
-    limit = if product.max_trays < 1_000_000_000 {
-      ", \"max_trays\": {product.max_trays}"
-    } else {
-      ""
-    }
+// ## Mixes
 
-    """
-      \{"name": "{product.name}", "tray_size": {product.tray_size}, "price": {product.price},
-       "tray_space": {product.tray_space}, "tray_cost": {product.tray_cost},
-       "standing_order": {product.standing_order}{limit}}
-      """
-  })
+// Tray caps that leave it to the oven.
+pub const no_caps: Mix = [1_000_000_000; 4]
 
-  crowds = bakery.crowds.map(crowd => "\{\"customers\": {crowd.customers}, \"odds\": {crowd.odds}}")
-  preferences = bakery.preferences.map(preference => {
-    favorite = bakery.products[preference.favorite].name
-    second = preference.second_choice.map(
-      id => "\"{bakery.products[id].name}\", \"second_quantity\": {preference.second_quantity}"
-    )
-    """
-      \{"favorite": "{favorite}", "quantity": {preference.quantity},
-       "second_choice": {second else "null"}, "odds": {preference.odds}}
-      """
-  })
+pub fn all_mixes(bakery: Bakery) -> List<Mix> { mixes.candidates(bakery, no_caps) }
 
-  """
-    \{"oven_space": {bakery.oven_space}, "products": [{products.join(", ")}],
-     "crowds": [{crowds.join(", ")}], "preferences": [{preferences.join(", ")}]}
-    """
+pub fn all_openings(bakery: Bakery, caps: Mix = no_caps) -> List<Shelf> {
+  mixes.candidates(bakery, caps).map(mix => mixes.opening_shelf(bakery, mix))
 }
+
+// The model counts trays in plain Ints, so that it needs nothing from mixes.stet.
+pub fn for_model(mix: Mix) -> [Int; 4] { [mix[0], mix[1], mix[2], mix[3]] }

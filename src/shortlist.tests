@@ -4,7 +4,7 @@ import ./forecast
 import ./samples { Sketch, corner_bakery }
 
 fn expect_bounds_hold(shop: Bakery) {
-  candidates = mixes.candidates(shop, samples.no_caps)
+  candidates = samples.all_mixes(shop)
   for at, bounds in profit_bounds(shop, candidates) {
     exact = forecast.of_mix(shop, candidates[at])
     profit = exact.profit_cents.mul_int(scale_of(shop))
@@ -29,13 +29,13 @@ test "the bounds hold for a long morning, with huge prices and lopsided odds" {
 
 test "a clear winner is the only contender" {
   shop = corner_bakery()
-  expect contenders(shop, mixes.candidates(shop, samples.no_caps)) == [[1, 1, 0, 0]]
+  expect contenders(shop, samples.all_mixes(shop)) == [[1, 1, 0, 0]]
 }
 
 // Wide bounds would be just as true, and would leave every mix to be forecast.
 test "a long morning's bounds are within a thousandth of a cent" {
   shop = Bakery { ..corner_bakery(), crowds: [Crowd { customers: 300, odds: 1 }] }
-  for bounds in profit_bounds(shop, mixes.candidates(shop, samples.no_caps)) {
+  for bounds in profit_bounds(shop, samples.all_mixes(shop)) {
     expect (bounds.high - bounds.low) * 1000 < scale_of(shop)
   }
 }

@@ -1,11 +1,6 @@
 import ./bakery { Crowd, Quantity }
 import ./mixes
-import ./model
-import ./samples { Sketch }
-
-fn all_openings(shop: Bakery) -> List<Shelf> {
-  mixes.candidates(shop, samples.no_caps).map(mix => mixes.opening_shelf(shop, mix))
-}
+import ./samples { Sketch, all_openings }
 
 test "every mix's takings are the model's, for each crowd on the way to the largest" (
   sketch: Sketch,
@@ -23,10 +18,9 @@ test "every mix's takings are the model's, for each crowd on the way to the larg
   for customers in 1..=4 {
     table.add_customer()
     shorter = Bakery { ..shop, crowds: [Crowd { customers, odds: 1 }] }
-    for mix in mixes.candidates(shop, samples.no_caps) {
-      cents = model.counter_cents(shorter, [mix[0], mix[1], mix[2], mix[3]])
-      error = table.cents_at(table.position(mixes.opening_shelf(shop, mix))) - cents
-      expect error.abs() <= cents * F64(16 * customers) * F64.epsilon()
+    for mix in samples.all_mixes(shop) {
+      estimate = table.cents_at(table.position(mixes.opening_shelf(shop, mix)))
+      estimates.expect_near_model(estimate, shorter, mix)
     }
   }
 }

@@ -45,6 +45,5 @@ test "when two products are alike, the recommendation is still the model's" (
   for edit crowd in shop.crowds { crowd.customers = min(crowd.customers, 3) }
 
   expect changes_nothing(shop, swap)
-  mix = planner.recommend(shop).mix
-  expect [Int(mix[0]), mix[1], mix[2], mix[3]] == model.best_mix(shop)
+  expect samples.for_model(planner.recommend(shop).mix) == model.best_mix(shop)
 }

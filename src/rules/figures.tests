@@ -3,7 +3,7 @@ import server/scenarios { CommandResult, run_command }
 import ../bakery { Bakery, Count }
 import ../main { printed_lines, with_tool }
 import ../model_report
-import ../sample_files { with_max_trays }
+import ../sample_files { file_of, with_max_trays }
 import ../samples { Sketch }
 
 // The standing order alone takes 1200 trays.
@@ -40,16 +40,15 @@ fn is_plain_number(word: Str) -> Bool {
 test "the printed report is the model's, rounded or exact" (sketch: Sketch) with scenarios {
   shop = sketch.build()
   with_tool(() => {
-    expect printed_lines("", samples.file_of(shop)) == model_report.lines(shop, is_exact: false)
-    expect printed_lines("--exact", samples.file_of(shop))
-      == model_report.lines(shop, is_exact: true)
+    expect printed_lines("", file_of(shop)) == model_report.lines(shop, is_exact: false)
+    expect printed_lines("--exact", file_of(shop)) == model_report.lines(shop, is_exact: true)
   })
 }
 
 test "--customers adds the model's table, and changes nothing else" (sketch: Sketch)
     with scenarios {
   shop = sketch.build()
-  file = samples.file_of(shop)
+  file = file_of(shop)
   with_tool(() => {
     expect printed_lines("--customers", file)
       == printed_lines("", file) + model_report.customer_lines(shop, is_exact: false)
@@ -62,8 +61,7 @@ test "each printed row adds up to what's baked" (sketch: Sketch) with scenarios 
   shop = sketch.build()
   with_tool(
     () => for arguments in ["", "--exact"] {
-      rows =
-        printed_lines(arguments, samples.file_of(shop)).filter(row => row.starts_with("product"))
+      rows = printed_lines(arguments, file_of(shop)).filter(row => row.starts_with("product"))
       expect rows.size == shop.products.size
       for row in rows {
         [_, _, _, baked, _, sold, left_over, ..] = row.words().list() else panic("a row has cells")
@@ -109,7 +107,7 @@ test "no number is printed with a separator, however large" (
   for edit product in shop.products[1..] { product.max_trays = 3 }
   with_tool(
     () => for arguments in ["--customers", "--customers --exact"] {
-      run = run_command(arguments, input: samples.file_of(shop))
+      run = run_command(arguments, input: file_of(shop))
       expect run.exit_code <= 1
       for word in (run.stdout + run.stderr).words() {
         expect not word[0].is_digit() or is_plain_number(word.trim_chars(ascii_set(`,%"`)))

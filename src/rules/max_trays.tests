@@ -3,7 +3,7 @@
 import server/scenarios { CommandResult, run_command }
 import ../main { printed_lines, with_tool }
 import ../model_report
-import ../sample_files { with_max_trays }
+import ../sample_files { file_of, with_max_trays }
 import ../samples { Sketch, SpareTrays }
 
 // Most people come for broa, which takes two oven spaces a tray.
@@ -27,7 +27,7 @@ test "with max_trays, the printed report is the model's" (sketch: Sketch, spare_
     with scenarios {
   shop = sketch.build_with_max_trays(spare_trays)
   with_tool(() => {
-    expect printed_lines("--customers --exact", samples.file_of(shop))
+    expect printed_lines("--customers --exact", file_of(shop))
       == model_report.lines(shop, is_exact: true)
         + model_report.customer_lines(shop, is_exact: true)
   })

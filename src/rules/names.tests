@@ -4,31 +4,22 @@ import server/scenarios { CommandResult, run_command }
 import ../main { with_tool }
 import ../sample_files { corner, with_max_trays }
 
-const pasted_names = """
-  \{
-    "oven_space": 8,
-    "products": [
-      \{"name": "pão de queijo\\n", "tray_size": 12, "tray_cost": 21, "price": 4.5,
-       "standing_order": 10},
-      \{"name": "  pão francês\\r\\n", "tray_size": 16, "tray_cost": 9.6, "price": 1.5,
-       "standing_order": 20},
-      \{"name": "\\tsonho ", "tray_size": 6, "tray_cost": 15, "price": 6},
-      \{"name": "broa", "tray_size": 8, "tray_space": 2, "tray_cost": 10, "price": 3.5}
-    ],
-    "crowds": [
-      \{"customers": 40, "odds": 25}, \{"customers": 60, "odds": 50}, \{"customers": 80, "odds": 25}
-    ],
-    "preferences": [
-      \{"favorite": "pão de queijo", "second_choice": "pão francês", "odds": 25},
-      \{"favorite": "pão de queijo", "odds": 15},
-      \{"favorite": "pão francês", "second_choice": "broa", "odds": 10},
-      \{"favorite": "pão francês", "odds": 20},
-      \{"favorite": "sonho", "second_choice": "pão de queijo", "odds": 10},
-      \{"favorite": "sonho", "odds": 10},
-      \{"favorite": "broa", "second_choice": "pão francês", "odds": 10}
-    ]
+const padaria: [u8] = embed "../../examples/padaria.json"
+
+// The example bakery, with line breaks, spaces and a tab pasted around its products' names.
+fn with_pasted_names() -> Text {
+  var file = padaria.utf8_lossy()
+  for (name, pasted) in [
+    ("pão de queijo", `pão de queijo\n`),
+    ("pão francês", `  pão francês\r\n`),
+    ("sonho", `\tsonho `),
+  ] {
+    expect file.contains("\"name\": \"{name}\"")
+    file = file.replace("\"name\": \"{name}\"", "\"name\": \"{pasted}\"")
   }
-  """
+
+  file
+}
 
 // Every character that matching ignores at the ends of a name, as JSON writes it.
 fn ignored_characters() -> List<Text> {
@@ -63,6 +54,7 @@ test "pasted names are printed without their line breaks and tabs" with scenario
     Everyone       60.00   49.00      6.79   0.00     4.20
 
     """
+  pasted_names = with_pasted_names()
   one_tray = pasted_names.replace(`"standing_order": 20`, `"standing_order": 20, "max_trays": 1`)
   reason = `the standing order for "pão francês" needs 2 trays, but products[1].max_trays is 1`
   with_tool(() => {

@@ -3,6 +3,7 @@
 import server/scenarios { CommandResult, run_command }
 import ../main { printed_lines, with_tool }
 import ../model_report
+import ../sample_files { file_of }
 import ../samples { OneToFour, Sketch }
 
 test "splitting a preference's odds never changes the report" (
@@ -14,7 +15,7 @@ test "splitting a preference's odds never changes the report" (
   var long = samples.with_split_odds(short, factor, cuts)
   long.preferences.reverse()
   with_tool(() => {
-    expect printed_lines("--customers --exact", samples.file_of(long))
+    expect printed_lines("--customers --exact", file_of(long))
       == model_report.lines(short, is_exact: true)
         + model_report.customer_lines(short, is_exact: true)
   })
