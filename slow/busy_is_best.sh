@@ -6,4 +6,4 @@ cd "$(dirname "$0")/.."
 stet build -o tmp/trays
 stet build test/best_mix.stet -o tmp/best_mix
 cd tmp
-PROGRAM="$PWD/trays" ./best_mix ../test/busy.json
+PROGRAM="$PWD/trays" ./best_mix ../test/mornings/busy.json

@@ -16,7 +16,7 @@ broa         1     10        0   8.73       1.27      55.4%
 Expected profit: 240.05
 Sold and left over are averages, and sold includes the standing orders.
 END
-"$PROGRAM" "$(dirname "$0")/busy.json" > out
+"$PROGRAM" "$(dirname "$0")/mornings/busy.json" > out
 diff expected out
 
 # The standing orders pay 2 * 10^18 and cost 2 * 10^9. The 20 customers pay 2 * 10^10, and their two
