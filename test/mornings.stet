@@ -1,6 +1,6 @@
 // The mornings that several scripts start from, and ways to vary one.
 import json
-import ./reference { Bakery, Crowd }
+import ./reference { Bakery, Crowd, Product }
 
 pub const padaria_file: [u8] = embed "../examples/padaria.json"
 pub const by_the_bag_file: [u8] = embed "../examples/by_the_bag.json"
@@ -20,4 +20,9 @@ pub fn busy_by_the_bag(oven_space: Int) -> Bakery {
   ]
 
   Bakery { ..parse(by_the_bag_file), oven_space, crowds }
+}
+
+// Returns a product to edit. Unlike a pattern in the file's text, it can't quietly match nothing.
+pub fn product(bakery: Bakery, name: Str) -> edit Product {
+  bakery.products.first_where(each => each.name == name) else panic("there's such a product")
 }
