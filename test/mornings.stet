@@ -26,3 +26,8 @@ pub fn busy_by_the_bag(oven_space: Int) -> Bakery {
 pub fn product(bakery: Bakery, name: Str) -> edit Product {
   bakery.products.first_where(each => each.name == name) else panic("there's such a product")
 }
+
+// Returns the same morning, but with exactly this many customers.
+pub fn with_crowd(bakery: Bakery, customers: Int) -> Bakery {
+  Bakery { ..bakery, crowds: [Crowd { customers, odds: 1 }] }
+}
