@@ -18,7 +18,7 @@ fn main() {
   check("padaria.json", mornings.parse(mornings.padaria_file))
   check("by_the_bag.json with twice the crowd", mornings.busy_by_the_bag(oven_space: 24))
 
-  // slow/busy_is_best.sh gives the busy morning its whole oven.
+  // slow/run.sh gives the busy morning its whole oven.
   check("busy.json in a smaller oven", Bakery { ..mornings.busy(), oven_space: 11 })
 
   for kind in Kind.all {

@@ -13,7 +13,7 @@ fn main() {
   receipts()
 }
 
-// slow/busy_is_best.sh shows that this mix is the best.
+// slow/run.sh shows that this mix is the best.
 fn busy() {
   report = """
     Bake 9 trays, using 9 of 40 oven spaces.
