@@ -129,7 +129,6 @@ fn follow_customers(bakery: Bakery, mix: Mix, edit stocktake: Stocktake, edit ce
   for served in 0..bakery.largest_crowd() {
     invariant shelves.are_after(bakery, mixes.on_sale(bakery, mix), served)
     invariant have_counted(bakery, mix, stocktake, served + 1, census, served)
-    invariant (census is none) == (old census is none)
 
     if edit census is some(people) { people.count_customer(shelves) }
     shelves = shelves.after_customer(bakery.preferences)

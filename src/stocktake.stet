@@ -41,7 +41,6 @@ pub fn Stocktake.new(bakery: Bakery, mix: Mix) -> Stocktake {
     measures.extend([:sold(id, baked: mix[id] * product.tray_size), :left_over(id), :sold_out(id)])
   }
 
-  proof forecast.next_crowd(bakery, on_sale(bakery, mix), 0)
   Stocktake { closing: totals.zeros(measures), bakery, mix, next_crowd: 0 }
 }
 

@@ -51,7 +51,6 @@ proof fn next_average(bakery: Bakery, served: Count, shelf: Shelf) {
     .is_within(average_target(bakery, shelf, served + 1))
 
   crowd_odds.one_size_more(bakery.crowds, served + 1)
-  prove crowd_odds.at_most(bakery.crowds, served) * all_sequences(bakery, served + 1) >= 0
 }
 
 proof fn skips_crowd(bakery: Bakery, served: Count) {

@@ -38,6 +38,4 @@ proof fn opens_aisle(
 proof fn bounds_decide(bakery: Bakery, a: Mix, of_a: Bounds, b: Mix, of_b: Bounds) {
   require of_a.hold(bakery, profit_of(bakery, a)), of_b.hold(bakery, profit_of(bakery, b))
   claim if of_a.high < of_b.low { profit_of(bakery, a) < profit_of(bakery, b) }
-
-  prove all_mornings(bakery) > 0
 }
